@@ -1,0 +1,20 @@
+// Times of night. They count from noon, so that 23:50 comes before 00:10.
+
+const minutes_per_day = 24 * 60
+const noon = 12 * 60
+
+pub type Minute = Int where 0 <= it < minutes_per_day
+
+pub fn at(hour: Int, minute: Int) -> Minute {
+  require 0 <= hour < 24, 0 <= minute < 60
+
+  (hour * 60 + minute + noon) % minutes_per_day
+}
+
+pub fn format(time: Minute) -> Text {
+  since_midnight = (time + noon) % minutes_per_day
+  "{(since_midnight / 60).zero_pad(2)}:{(since_midnight % 60).zero_pad(2)}"
+}
+
+expect at(23, 50) + 20 == at(0, 10)
+expect format(at(0, 5)) == "00:05" and format(at(22, 30)) == "22:30"

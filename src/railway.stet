@@ -1,0 +1,97 @@
+// What a night is made of: stations, trains and letters, and the bags that the player makes up.
+import ./clock { Minute }
+
+// How long a bag hangs on the hook before its train passes.
+pub const hook_minutes = 10
+
+// No two names begin with the same letter, so that the player can type just that.
+pub table Station | title: Str {
+  ashby           | "Ashby"
+  brook           | "Brook"
+  crewe           | "Crewe"
+  derby           | "Derby"
+  eling           | "Eling"
+  fleet           | "Fleet"
+  goole           | "Goole"
+  hythe           | "Hythe"
+  isley           | "Isley"
+}
+
+pub table Train | title: Str {
+  lark          | "Lark"
+  meteor        | "Meteor"
+  nomad         | "Nomad"
+  owl           | "Owl"
+  pilot         | "Pilot"
+  raven         | "Raven"
+  swift         | "Swift"
+  vixen         | "Vixen"
+  wraith        | "Wraith"
+}
+
+// A station's place on the map's grid.
+pub data Site { station: Station, column: u8, row: u8 }
+
+// The moment when a train goes through a station.
+pub data Pass { station: Station, time: Minute } where time >= hook_minutes
+
+// A train's one run of the night. It passes no station twice.
+pub data Service { train: Train, passes: List<Pass> }
+  where every j in 0..passes.size {
+    every i in 0..j {
+      passes[i].time < passes[j].time and passes[i].station != passes[j].station
+    }
+  }
+
+pub data Letter { number: Int, from: Station, to: Station, due: Minute } where from != to
+
+pub data Network { sites: List<Site>, offices: List<Station>, services: List<Service> }
+
+// A bag's way from one station's hook to a later station's net.
+pub data Ride { train: Train, from: Pass, to: Pass } where from.time < to.time
+
+// The player's order for one bag: what goes in it, and the trains that relay it.
+pub data Bag { label: Text, letters: List<Letter>, rides: List<Ride> } where rides.size > 0
+
+pub type NoRide =
+  | not_running(Train)
+  | not_passing(Train, Station)
+  | wrong_order(Train, Station, Station)
+
+pub fn Network.ride(self, train: Train, from: Station, to: Station) -> Ride {
+  service = @services.first_where(each => each.train == train) else fail NoRide.not_running(train)
+  start = service.pass_at(from) else fail NoRide.not_passing(train, from)
+  end = service.pass_at(to) else fail NoRide.not_passing(train, to)
+  if start.time >= end.time { fail NoRide.wrong_order(train, from, to) }
+
+  Ride { train, from: start, to: end }
+}
+
+pub fn Service.pass_at(self, station: Station) -> Pass? {
+  @passes.first_where(pass => pass.station == station)
+}
+
+pub fn Ride.hung_at(self) -> Minute { @from.time - hook_minutes }
+
+// The hook is free again in the minute when a train snatches its bag.
+pub fn Ride.shares_hook_with(self, other: Ride) -> Bool {
+  @from.station == other.from.station and (@from.time - other.from.time).abs() < hook_minutes
+}
+
+pub fn Ride.shares_drop_with(self, other: Ride) -> Bool {
+  @train == other.train and @to.station == other.to.station
+}
+
+// Returns A to Z, then AA, AB and so on.
+pub fn bag_label(bags_before: Size) -> Text {
+  last = "{Char(u8('A' + bags_before % 26))}"
+  if bags_before < 26 { last } else { bag_label(bags_before / 26 - 1) + last }
+}
+
+// Lets a timetable be written as it's printed: each pass is a station, an hour and a minute.
+pub fn service(train: Train, passes: [(Station, Int, Int)]) -> Service {
+  Service {
+    train,
+    passes: passes.map(((station, hour, minute)) => Pass { station, time: clock.at(hour, minute) }),
+  }
+}
