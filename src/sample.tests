@@ -4,7 +4,7 @@
 //               |
 //             Derby
 import ./clock
-import ./railway { Letter, Network, Site, service }
+import ./railway { Bag, Letter, Network, Ride, Site, Station, Train, service }
 
 pub fn network() -> Network {
   Network {
@@ -31,4 +31,17 @@ pub fn letters() -> List<Letter> {
     Letter { number: 2, from: :ashby, to: :crewe, due: clock.at(23, 40) },
     Letter { number: 3, from: :brook, to: :derby, due: clock.at(0, 0) },
   ]
+}
+
+pub fn letter(number: Int) -> Letter { letters()[number - 1] }
+
+// Each leg is a train and the station where it drops the bag.
+pub fn bag(label: Str, numbers: [Int], from: Station, legs: [(Train, Station)]) -> Bag {
+  var rides = List<Ride>(), station = from
+  for (train, to) in legs {
+    rides.push(network().ride(train, station, to) catch _ { panic("the sample has no such ride") })
+    station = to
+  }
+
+  Bag { label, letters: numbers.map(number => letter(number)), rides }
 }

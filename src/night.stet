@@ -1,0 +1,139 @@
+// Runs a plan through the night. The only record is the list of trips that bags made, and a
+// letter's place is always read from that.
+import ./clock { Minute }
+import ./railway { Bag, Letter, Ride, Station, Train }
+
+// What becomes of a bag at the end of a ride.
+pub type Ending =
+  | relayed      // It waits, sealed, for its next train.
+  | opened       // A sorting office empties it.
+  | handed_over  // All of its letters are for this station.
+  | left_sealed  // It has letters for elsewhere, and nobody here may open it.
+  | carried_on   // The train drops another bag here, and keeps this one for the rest of the night.
+
+// A ride that a bag really made. `bag` is a position in the plan, and `leg` one in that bag's
+// rides.
+pub data Trip { bag: Size, leg: Size, ride: Ride, letters: List<Letter>, ending: Ending }
+
+pub type Cause = not_ready | hook_taken(by_bag: Size)
+
+// A ride that the plan had for a letter, and that left without it.
+pub data Miss { bag: Size, leg: Size, ride: Ride, letter: Letter, cause: Cause }
+
+pub type Place =
+  | loose(Station)
+  | sealed(bag: Size, Station)
+  | on_hook(bag: Size, Station)
+  | aboard(bag: Size, Train)
+  | delivered(Minute)
+
+pub type Night {
+  offices: List<Station>,
+  pub readonly trips: List<Trip> = [],
+  misses: List<Miss> = [],
+}
+
+// One ride of one bag in the plan.
+data Booking { bag: Size, leg: Size, ride: Ride }
+
+pub fn run(offices: [Station], plan: [Bag]) -> Night {
+  var night = Night { offices }
+  for booking in in_hanging_order(plan) { night.hang(booking, plan[booking.bag]) }
+
+  night
+}
+
+// The sort is stable, so if two bags are due on a hook together, the earlier in the plan gets it.
+fn in_hanging_order(plan: [Bag]) -> List<Booking> {
+  var bookings = List<Booking>()
+  for position, bag in plan {
+    for leg, ride in bag.rides { bookings.push(Booking { bag: position, leg, ride }) }
+  }
+
+  bookings.sorted_by(booking => booking.ride.hung_at())
+}
+
+// Hangs the bag with those of its letters that are ready, and records a miss for the others.
+fn Night.hang(edit self, booking: Booking, order: Bag) {
+  Booking { bag, leg, ride } = booking
+  letters = order.letters.filter(letter => @is_ready(letter, booking))
+  for letter in order.letters {
+    if not letters.has(letter) {
+      @misses.push(Miss { bag, leg, ride, letter, cause: :not_ready })
+    }
+  }
+
+  if letters.is_empty() { return }
+  if @trips.first_where(trip => trip.ride.shares_hook_with(ride)) is some(rival) {
+    for letter in letters {
+      @misses.push(Miss { bag, leg, ride, letter, cause: :hook_taken(rival.bag) })
+    }
+
+    return
+  }
+
+  ending = @ending_of(ride, letters, is_last: leg == order.rides.size - 1)
+  @trips.push(Trip { bag, leg, ride, letters, ending })
+}
+
+// A bag is filled from loose letters for its first ride, and after that it keeps what it has.
+fn Night.is_ready(self, letter: Letter, booking: Booking) -> Bool {
+  station = booking.ride.from.station
+  last = @last_trip(letter) else return booking.leg == 0 and letter.from == station
+  if last.ride.to.station != station or last.ride.to.time > booking.ride.hung_at() { return false }
+  if booking.leg == 0 { return last.ending == :opened and letter.to != station }
+
+  last.ending == :relayed and last.bag == booking.bag and last.leg == booking.leg - 1
+}
+
+fn Night.ending_of(self, ride: Ride, letters: [Letter], is_last: Bool) -> Ending {
+  if @trips.any(trip => trip.ride.shares_drop_with(ride)) { return :carried_on }
+  if not is_last { return :relayed }
+  if @offices.has(ride.to.station) { return :opened }
+  if letters.all(letter => letter.to == ride.to.station) { :handed_over } else { :left_sealed }
+}
+
+pub fn Night.last_trip(self, letter: Letter) -> read Trip? {
+  @trips.last_where(trip => trip.letters.has(letter))
+}
+
+pub fn Trip.delivers(self, letter: Letter) -> Bool {
+  @ending is :opened | :handed_over and @ride.to.station == letter.to
+}
+
+pub fn Night.delivered_at(self, letter: Letter) -> Minute? {
+  last = try @last_trip(letter)
+  if last.delivers(letter) { last.ride.to.time } else { none }
+}
+
+pub fn Night.is_on_time(self, letter: Letter) -> Bool {
+  @delivered_at(letter) is some(time) and time <= letter.due
+}
+
+pub fn Night.is_won(self, letters: [Letter]) -> Bool { letters.all(letter => @is_on_time(letter)) }
+
+// Returns the letter's place once everything that happens in that minute has happened.
+pub fn Night.place_of(self, letter: Letter, time: Minute) -> Place {
+  trip = @trips.last_where(each => each.letters.has(letter) and each.ride.hung_at() <= time)
+    else return :loose(letter.from)
+  Ride { train, from, to } = trip.ride
+  if time < from.time { return :on_hook(trip.bag, from.station) }
+  if time < to.time or trip.ending == :carried_on { return :aboard(trip.bag, train) }
+  if trip.delivers(letter) { return :delivered(to.time) }
+  if trip.ending == :opened { :loose(to.station) } else { :sealed(trip.bag, to.station) }
+}
+
+// Returns the connections that a letter missed. Once it has fallen out of a bag's plan, that bag's
+// later rides are left out, since they'd only repeat the news.
+pub fn Night.misses_of(self, letter: Letter) -> List<Miss> {
+  @misses.filter(miss => miss.letter == letter and (miss.leg == 0 or @was_relayed_for(miss)))
+}
+
+fn Night.was_relayed_for(self, miss: Miss) -> Bool {
+  @trips.any(trip => {
+    trip.bag == miss.bag
+      and trip.leg == miss.leg - 1
+      and trip.ending == :relayed
+      and trip.letters.has(miss.letter)
+  })
+}
