@@ -71,3 +71,10 @@ test "a late letter is delivered, but isn't on time" {
   night = run_sample([bag("A", [3], :brook, [(:owl, :derby)])])
   expect night.delivered_at(letter(3)) == clock.at(0, 30) and not night.is_on_time(letter(3))
 }
+
+test "a stranded bag doesn't skip ahead to a later ride from the same station" {
+  night = run_sample([
+    bag("A", [1], :ashby, [(:lark, :brook), (:meteor, :ashby), (:lark, :brook), (:nomad, :derby)]),
+  ])
+  expect night.place_of(letter(1), clock.at(6, 0)) == :sealed(0, :brook)
+}
