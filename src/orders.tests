@@ -1,0 +1,38 @@
+import ./sample
+
+fn parse(line: Str) -> Bag {
+  parse_bag(sample.network(), sample.letters(), "A", split_words(line))
+}
+
+fn refusal(line: Str) -> Text {
+  _ = parse(line) catch e { return e.message }
+  "accepted"
+}
+
+test "an order may be written in full or by initials" {
+  bag = sample.bag("A", [1, 2], :ashby, [(:lark, :crewe), (:owl, :derby)])
+  expect format_bag(bag) == "1 2 from Ashby by Lark to Crewe by Owl to Derby"
+  expect parse(format_bag(bag)) == bag
+  expect parse("1 2 a l c o d") == bag
+  expect parse(" 2,1 and 2 at ASH on the Lark to Crewe*, then Owl to Der") == bag
+}
+
+test "no filler word is the start of a name" {
+  titles = Station.all.map(each => each.title) + Train.all.map(each => each.title)
+  expect fillers.all(word => titles.all(title => not is_short_for(word, title)))
+}
+
+test "an order with a part missing is refused" {
+  expect refusal(each("", "1", "a l c", "1 a", "1 a l", "1 a l c o")) == shape
+}
+
+test "a refusal names what's wrong" {
+  expect refusal("4 a l c") == "There's no letter 4 tonight."
+  expect refusal("-1 a l c") == "There's no letter -1 tonight."
+  expect refusal("1 goole l c") == "There's no station called \"goole\" on tonight's map."
+  expect refusal("1 * l c") == "There's no station called \"*\" on tonight's map."
+  expect refusal("1 a larks c") == "There's no train called \"larks\"."
+  expect refusal("1 a swift c") == "The Swift isn't running tonight."
+  expect refusal("1 a l d") == "The Lark doesn't pass Derby."
+  expect refusal("1 c l a") == "The Lark doesn't run from Crewe to Ashby."
+}
