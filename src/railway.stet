@@ -67,6 +67,12 @@ pub fn Network.ride(self, train: Train, from: Station, to: Station) -> Ride {
   Ride { train, from: start, to: end }
 }
 
+pub fn Network.offers(self, ride: Ride) -> Bool {
+  @services.any(
+    each => each.train == ride.train and each.passes.has(ride.from) and each.passes.has(ride.to)
+  )
+}
+
 pub fn Service.pass_at(self, station: Station) -> Pass? {
   @passes.first_where(pass => pass.station == station)
 }

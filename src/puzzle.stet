@@ -1,0 +1,31 @@
+// A night that's known to be winnable, because it comes with a plan that wins it.
+import ./night
+import ./railway { Bag, Letter, Network }
+
+pub type Puzzle {
+  pub readonly title: Text,
+  pub readonly briefing: Text,
+  pub readonly network: Network,
+  pub readonly letters: List<Letter>,
+  pub readonly solution: List<Bag>,
+}
+  claim solves(@network, @letters, @solution)
+
+// Returns none unless the solution wins.
+pub fn Puzzle.checked(
+  title: Str,
+  briefing: Str,
+  network: Network,
+  letters: List<Letter>,
+  solution: List<Bag>,
+) -> Puzzle? {
+  if not solves(network, letters, solution) { return none }
+  Puzzle { title, briefing, network, letters, solution }
+}
+
+// The plan uses only tonight's letters and trains, and it delivers every letter on time.
+fn solves(network: Network, letters: [Letter], plan: [Bag]) -> Bool {
+  plan.all(bag => bag.letters.all(letter => letters.has(letter)))
+    and plan.all(bag => bag.rides.all(ride => network.offers(ride)))
+    and night.run(network.offices, plan).is_won(letters)
+}
