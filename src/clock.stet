@@ -5,6 +5,8 @@ const noon = 12 * 60
 
 pub type Minute = Int where 0 <= it < minutes_per_day
 
+pub const last_minute: Minute = minutes_per_day - 1
+
 pub fn at(hour: Int, minute: Int) -> Minute {
   require 0 <= hour < 24, 0 <= minute < 60
 
