@@ -66,7 +66,10 @@ fn explain(problem: NoRide) -> Text {
 }
 
 pub fn format_bag(bag: Bag) -> Text {
-  numbers = bag.letters.map(letter => "{letter.number}").join(" ")
   legs = bag.rides.map(ride => "by {ride.train.title} to {ride.to.station.title}").join(" ")
-  "{numbers} from {bag.rides[0].from.station.title} {legs}"
+  "{format_numbers(bag.letters)} from {bag.rides[0].from.station.title} {legs}"
+}
+
+pub fn format_numbers(letters: [Letter]) -> Text {
+  letters.map(letter => "{letter.number}").join(" ")
 }

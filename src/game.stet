@@ -1,0 +1,133 @@
+// One sitting: takes a line from the player, and returns the reply.
+import ./lessons
+import ./night
+import ./orders { Refusal }
+import ./posters
+import ./puzzle { Puzzle }
+import ./railway { Bag }
+import ./report
+
+pub type NightNumber = Int where 1 <= it <= lessons.count
+
+pub type Reply = say(Text) | nothing | goodbye
+
+pub type Game {
+  number: NightNumber,
+  tonight: Puzzle,
+  plan: List<Bag> = [],
+  bags_made: Size = 0,  // Labels aren't used again after a bag is scrapped.
+}
+
+table Command | usage: Str                            | purpose: Str {
+  bag         | "bag 1 2 from Ashby by Lark to Crewe" | "make up a bag, or just: bag 1 2 a l c"
+  scrap       | "scrap A"                             | "take bag A out of the plan"
+  clear       | "clear"                               | "scrap every bag"
+  plan        | "plan"                                | "list your bags"
+  run         | "run"                                 | "run the night, as often as you like"
+  show        | "show"                                | "show the map, trains and letters"
+  next        | "next"                                | "go on to the next night"
+  night       | "night 3"                             | "go to any night"
+  help        | "help"                                | "show this page"
+  quit        | "quit"                                | "leave"
+}
+
+const rules = """
+  Get every letter to its address by its deadline.
+  - A bag is filled where its letters were posted, or at a sorting office (*).
+  - It goes on the station's one hook 10 minutes before its train passes.
+  - A train carries any number of bags, but snatches one and drops one at a time.
+  - A bag can change trains anywhere: add "by TRAIN to STATION" to its order.
+  - A sorting office opens any bag that ends there. Other stations accept a bag
+    only if all of its letters are for them.
+  """
+
+pub fn Game.new(number: NightNumber) -> Game {
+  Game { number, tonight: lessons.lesson(number) else panic("every night is a lesson") }
+}
+
+pub fn Game.opening(self) -> Text {
+  "NIGHT {@number}: {@tonight.title}\n{@tonight.briefing}\n\n{posters.overview(@tonight)}"
+}
+
+pub fn Game.answer(edit self, line: Str) -> Reply {
+  words = orders.split_words(line)
+  first = words.first() else return :nothing
+  command = Command.from_name(first)
+    else return :say("I don't know {orders.quote(first)}. Type \"help\" for the commands.")
+  @obey(command, words[1..]) catch refusal { :say(refusal.message) }
+}
+
+fn Game.obey(edit self, command: Command, words: [Text]) -> Reply {
+  :say(match (command, words) {
+    (:bag, _) => @add_bag(words)
+    (:scrap, [label]) => @scrap(label)
+    (:clear, []) => @clear()
+    (:plan, []) => @list_plan()
+    (:run, []) => @run()
+    (:show, []) => @opening()
+    (:next, []) => @go_to(@number.checked_add(1))
+    (:night, [number]) => @go_to(number.to_int())
+    (:help, _) => help()
+    (:quit, []) => return :goodbye
+    else => "Try it like this: {command.usage}"
+  })
+}
+
+fn Game.add_bag(edit self, words: [Text]) -> Text {
+  bag = orders.parse_bag(@tonight.network, @tonight.letters, railway.bag_label(@bags_made), words)
+  @plan.push(bag)
+  @bags_made += 1
+  describe(bag)
+}
+
+fn Game.scrap(edit self, label: Str) -> Text {
+  position = @plan.find_where(bag => bag.label.equals_no_case_ascii(label))
+    else fail Refusal { message: "There's no bag {orders.quote(label.upper_ascii())} in the plan." }
+  "Scrapped bag {@plan.remove(position).label}."
+}
+
+fn Game.clear(edit self) -> Text {
+  @plan.clear()
+  @bags_made = 0
+  "The plan is empty."
+}
+
+fn Game.list_plan(self) -> Text {
+  var lines = @plan.map(bag => describe(bag))
+  unbagged = @tonight.letters.filter(letter => not @plan.any(bag => bag.letters.has(letter)))
+  if not unbagged.is_empty() {
+    lines.push("Not in any bag: {orders.format_numbers(unbagged)}")
+  }
+
+  lines.join("\n")
+}
+
+fn Game.run(self) -> Text {
+  letters = @tonight.letters
+  outcome = night.run(@tonight.network.offices, @plan)
+  on_time = letters.count(letter => outcome.is_on_time(letter))
+  verdict = if outcome.is_won(letters) {
+    "Every letter is on time! You used {@plan.size.with_noun("bag", "bags")}, and the postmaster "
+      + "used {@tonight.solution.size}.\nType \"next\" for another night."
+  } else {
+    "On time: {on_time} of {letters.size}. Change the plan, and run it again."
+  }
+
+  "{report.journeys(outcome, @plan, letters)}\n\n{verdict}"
+}
+
+fn Game.go_to(edit self, number: Int?) -> Text {
+  if number is some(given) and NightNumber.of(given) is some(chosen) {
+    self = Game.new(chosen)
+    return @opening()
+  }
+
+  "There's no such night."
+}
+
+fn describe(bag: Bag) -> Text { "Bag {bag.label}: {orders.format_bag(bag)}" }
+
+fn help() -> Text {
+  commands = Command.all.map(command => "  {command.usage.pad_end(37)}{command.purpose}")
+  "{rules}\n\n{commands.join("\n")}"
+}

@@ -1,0 +1,54 @@
+fn Game.said(edit self, line: Str) -> Text {
+  :say(text) = @answer(line) else panic("the game answers this line")
+  text
+}
+
+test "the first night is won by its briefing's bag and one more" {
+  var game = Game.new(1)
+  expect game.said("bag 1 2 from Ashby by Lark to Crewe")
+    == "Bag A: 1 2 from Ashby by Lark to Crewe"
+  expect game.said("run").ends_with("On time: 2 of 3. Change the plan, and run it again.")
+  _ = game.said("bag 3 b o a")
+  expect game.said("RUN")
+    .contains("Every letter is on time! You used 2 bags, and the postmaster used 2.")
+}
+
+test "scrapping a bag leaves the other labels alone" {
+  var game = Game.new(1)
+  for line in ["bag 1 a l c", "bag 2 a l b"] { _ = game.said(line) }
+  expect game.said("scrap a") == "Scrapped bag A."
+  expect game.said("scrap a") == "There's no bag \"A\" in the plan."
+  expect game.said("bag 3 b o a").starts_with("Bag C:")
+  expect game.said("plan") == """
+    Bag B: 2 from Ashby by Lark to Brook
+    Bag C: 3 from Brook by Owl to Ashby
+    Not in any bag: 1
+    """
+  _ = game.said("clear")
+  expect game.said("plan") == "Not in any bag: 1 2 3"
+}
+
+test "another night starts with an empty plan" {
+  var game = Game.new(1)
+  _ = game.said("bag 1 a l c")
+  expect game.said("next").starts_with("NIGHT 2: Changing trains")
+  expect game.said("plan") == "Not in any bag: 1 2"
+  expect game.said("night 4").starts_with("NIGHT 4: The wrong way")
+}
+
+test "a line that's refused changes nothing" {
+  var game = Game.new(1)
+  _ = game.said("bag 1 a l c")
+  before = copy game
+  expect game.said(each("night 0", "night x", "night 99999999999999999999"))
+    == "There's no such night."
+  expect game.said("scrap") == "Try it like this: scrap A"
+  expect game.said("bag 1 c l a") == "The Lark doesn't run from Crewe to Ashby."
+  expect game.said("sing") == "I don't know \"sing\". Type \"help\" for the commands."
+  expect game == before
+}
+
+test "any line at all gets an answer" (command: Command, rest: Text) {
+  var game = Game.new(3)
+  expect game.answer("{command.name} {rest}") is not :nothing
+}

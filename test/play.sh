@@ -1,0 +1,15 @@
+#!/bin/sh
+# Plays the built program, $PROGRAM.
+set -eu
+
+printf '%s\n' 'bag 1 2 b l a' 'bag 2 a m c' 'bag 3 b m d' run | "$PROGRAM" 4 > out
+grep -q 'Every letter is on time!' out
+
+# Bytes that aren't text are refused, and an escape isn't echoed to the terminal.
+printf '\377\033[2J\nplan\n' | "$PROGRAM" > out
+grep -q 'Not in any bag: 1 2 3' out
+if grep -q "$(printf '\033')" out; then exit 1; fi
+
+# A plan has no size limit. Only the first of these bags finds its letter.
+{ yes 'bag 1 a l c' | head -n 100000; echo run; } | "$PROGRAM" > out
+test "$(grep -c 'MISSED the Lark' out)" = 99999
