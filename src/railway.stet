@@ -77,6 +77,15 @@ pub fn Service.pass_at(self, station: Station) -> Pass? {
   @passes.first_where(pass => pass.station == station)
 }
 
+pub fn Service.rides(self) -> List<Ride> {
+  var rides = List<Ride>()
+  for index, from in @passes {
+    for to in @passes[index + 1..] { rides.push(Ride { train: @train, from, to }) }
+  }
+
+  rides
+}
+
 pub fn Ride.hung_at(self) -> Minute { @from.time - hook_minutes }
 
 // The hook is free again in the minute when a train snatches its bag.

@@ -1,0 +1,79 @@
+// Plans a night by giving each letter a route. Letters whose routes have a stage in common share a
+// bag for it, so a set of routes works if each pair of them does.
+import ./clock { Minute }
+import ./railway { Bag, Letter, Network, Ride, Station }
+
+// The rides of one bag. A route has a new stage after each sorting office.
+type Stage = List<Ride> where it.size > 0
+
+pub data Route { from: Station, to: Station, arrival: Minute, stages: List<Stage> }
+  where stages.size > 0
+
+// Returns every route of up to `max_rides` rides that's at no station twice, by order of arrival.
+pub fn all_routes(network: Network, max_rides: Int) -> List<Route> {
+  rides = network.services.flat_map(service => service.rides())
+  var longest = rides.map(ride => {
+    Route { from: ride.from.station, to: ride.to.station, arrival: ride.to.time, stages: [[ride]] }
+  })
+
+  var routes = copy longest
+  for _ in 1..max_rides {
+    longest =
+      longest.flat_map(route => rides.filter_map(ride => route.continued(ride, network.offices)))
+    routes.extend(longest)
+  }
+
+  routes.sorted_by(route => route.arrival)
+}
+
+fn Route.continued(self, ride: Ride, offices: [Station]) -> Route? {
+  if ride.from.station != @to or ride.hung_at() < @arrival { return none }
+  if @has_ride(each => each.from.station == ride.to.station) { return none }
+
+  var stages = copy @stages
+  if offices.has(@to) { stages.push([ride]) } else { stages[stages.size - 1].push(ride) }
+  Route { from: @from, to: ride.to.station, arrival: ride.to.time, stages }
+}
+
+fn Route.has_ride(self, test: fn(Ride) -> Bool) -> Bool { @stages.any(stage => stage.any(test)) }
+
+pub fn Route.suits(self, letter: Letter) -> Bool {
+  @from == letter.from and @to == letter.to and @arrival <= letter.due
+}
+
+pub fn Route.shares_bag_with(self, other: Route) -> Bool {
+  @stages.any(stage => other.stages.has(stage))
+}
+
+pub fn Route.fits_with(self, other: Route) -> Bool {
+  @stages.all(mine => other.stages.all(theirs => mine == theirs or not clash(mine, theirs)))
+}
+
+fn clash(one: [Ride], other: [Ride]) -> Bool {
+  one.any(a => other.any(b => a.shares_hook_with(b) or a.shares_drop_with(b)))
+}
+
+// Says whether one route can be picked from each list so that they all fit together.
+pub fn can_combine(choices: [List<Route>]) -> Bool {
+  tightest = choices.find_min_by(routes => routes.size) else return true
+  others = copy choices[..tightest] + copy choices[tightest + 1..]
+  choices[tightest].any(picked => {
+    can_combine(others.map(routes => routes.filter(route => route.fits_with(picked))))
+  })
+}
+
+// Returns the bags that send each letter by its route, in the order that they set off.
+pub fn to_plan(routed: [(Letter, Route)]) -> List<Bag> {
+  var bags = List<Bag>()
+  for (letter, route) in routed {
+    for stage in route.stages {
+      if edit bags.first_where(bag => bag.rides == stage) is some(bag) {
+        bag.letters.push(letter)
+      } else {
+        bags.push(Bag { label: "", letters: [letter], rides: stage })
+      }
+    }
+  }
+
+  bags.sorted_by(bag => bag.rides[0].from.time)
+}

@@ -1,0 +1,38 @@
+import ./lessons
+import ./night
+import ./sample
+
+fn letter_for(route: Route, number: Int) -> Letter {
+  Letter { number, from: route.from, to: route.to, due: route.arrival }
+}
+
+test "two routes fit together exactly when the night delivers both letters by them" {
+  network = sample.network()
+  routes = all_routes(network, 4)
+  for one in routes {
+    for other in routes {
+      letters = [letter_for(one, 1), letter_for(other, 2)]
+      outcome = night.run(network.offices, to_plan([(letters[0], one), (letters[1], other)]))
+      expect outcome.is_won(letters) == one.fits_with(other)
+    }
+  }
+}
+
+test "a route changes bags at a sorting office, and nowhere else" {
+  routes =
+    all_routes(sample.network(), 2).filter(route => route.from == :ashby and route.to == :derby)
+  expect routes.map(route => route.stages.map(stage => stage.map(ride => ride.train)))
+    == [[[:lark, :nomad]], [[:lark, :owl]], [[:lark], [:owl]]]
+}
+
+test "the fourth lesson can't be won unless a letter sets off the wrong way" {
+  lesson = lessons.lesson(4) else panic("there's a fourth lesson")
+  routes = all_routes(lesson.network, 4)
+  choices = lesson.letters.map(letter => routes.filter(route => route.suits(letter)))
+  expect can_combine(choices)
+
+  direct = choices.map(
+    each => each.filter(route => route.to == :ashby or route.stages[0][0].train != :lark)
+  )
+  expect direct.all(each => each.size > 0) and not can_combine(direct)
+}
