@@ -3,11 +3,12 @@ import ./lessons
 import ./night
 import ./orders { Refusal }
 import ./posters
+import ./postmaster { Level }
 import ./puzzle { Puzzle }
 import ./railway { Bag }
 import ./report
 
-pub type NightNumber = Int where 1 <= it <= lessons.count
+pub type NightNumber = Int where it >= 1
 
 pub type Reply = say(Text) | nothing | goodbye
 
@@ -42,7 +43,16 @@ const rules = """
   """
 
 pub fn Game.new(number: NightNumber) -> Game {
-  Game { number, tonight: lessons.lesson(number) else panic("every night is a lesson") }
+  Game {
+    number,
+    tonight: lessons.lesson(number) else postmaster.invent(level(number), seed: number),
+  }
+}
+
+table level(number: NightNumber) -> Level {
+  1..=10  => :branch_line
+  11..=20 => :main_line
+  else    => :christmas
 }
 
 pub fn Game.opening(self) -> Text {

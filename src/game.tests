@@ -52,3 +52,17 @@ test "any line at all gets an answer" (command: Command, rest: Text) {
   var game = Game.new(3)
   expect game.answer("{command.name} {rest}") is not :nothing
 }
+
+test "each night is won by typing in the postmaster's bags, and fits an 80-column screen" {
+  var game = Game.new(each(1..=200))
+  for bag in copy game.tonight.solution { _ = game.said("bag {orders.format_bag(bag)}") }
+  expect game.said("run").contains("Every letter is on time!")
+  for command in ["show", "run", "help"] {
+    expect game.said(command).lines().all(line => line.size <= 80)
+  }
+}
+
+test "the last night has no next" {
+  var game = Game.new(Int.max_value())
+  expect game.said("next") == "There's no such night."
+}

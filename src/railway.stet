@@ -73,6 +73,17 @@ pub fn Network.offers(self, ride: Ride) -> Bool {
   )
 }
 
+// Counts steps along the map's rows and columns, whether or not there's track.
+pub fn Network.distance(self, from: Station, to: Station) -> Int {
+  one = @site(from)
+  other = @site(to)
+  (Int(one.column) - other.column).abs() + (Int(one.row) - other.row).abs()
+}
+
+fn Network.site(self, station: Station) -> Site {
+  @sites.first_where(site => site.station == station) else panic("the station is on the map")
+}
+
 pub fn Service.pass_at(self, station: Station) -> Pass? {
   @passes.first_where(pass => pass.station == station)
 }

@@ -54,11 +54,15 @@ fn clash(one: [Ride], other: [Ride]) -> Bool {
 }
 
 // Says whether one route can be picked from each list so that they all fit together.
-pub fn can_combine(choices: [List<Route>]) -> Bool {
+pub fn can_combine(choices: [List<Route>], may_share_bags: Bool) -> Bool {
   tightest = choices.find_min_by(routes => routes.size) else return true
   others = copy choices[..tightest] + copy choices[tightest + 1..]
   choices[tightest].any(picked => {
-    can_combine(others.map(routes => routes.filter(route => route.fits_with(picked))))
+    remaining = others.map(routes => routes.filter(route => {
+      route.fits_with(picked) and (may_share_bags or not route.shares_bag_with(picked))
+    }))
+
+    can_combine(remaining, may_share_bags)
   })
 }
 

@@ -25,14 +25,15 @@ test "a route changes bags at a sorting office, and nowhere else" {
     == [[[:lark, :nomad]], [[:lark, :owl]], [[:lark], [:owl]]]
 }
 
-test "the fourth lesson can't be won unless a letter sets off the wrong way" {
+test "the fourth lesson needs a shared bag, and a letter that sets off the wrong way" {
   lesson = lessons.lesson(4) else panic("there's a fourth lesson")
   routes = all_routes(lesson.network, 4)
   choices = lesson.letters.map(letter => routes.filter(route => route.suits(letter)))
-  expect can_combine(choices)
+  expect can_combine(choices, may_share_bags: true)
+  expect not can_combine(choices, may_share_bags: false)
 
   direct = choices.map(
     each => each.filter(route => route.to == :ashby or route.stages[0][0].train != :lark)
   )
-  expect direct.all(each => each.size > 0) and not can_combine(direct)
+  expect direct.all(each => each.size > 0) and not can_combine(direct, may_share_bags: true)
 }

@@ -1,7 +1,3 @@
-fn Network.site(self, station: Station) -> Site {
-  @sites.first_where(site => site.station == station) else panic("a train stays on the map")
-}
-
 test "trains run between neighbors on the map, and serve every station" (seed: Int) {
   var rng = random.new(seed)
   network = survey(edit rng, Extent { stations: 8, offices: 2, lines: 3, trains: 9 })
@@ -11,9 +7,7 @@ test "trains run between neighbors on the map, and serve every station" (seed: I
   )
   for service in network.services {
     for index in 1..service.passes.size {
-      from = network.site(service.passes[index - 1].station)
-      to = network.site(service.passes[index].station)
-      expect (Int(from.column) - to.column).abs() + (Int(from.row) - to.row).abs() == 1
+      expect network.distance(service.passes[index - 1].station, service.passes[index].station) == 1
     }
   }
 }

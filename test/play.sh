@@ -13,3 +13,7 @@ if grep -q "$(printf '\033')" out; then exit 1; fi
 # A plan has no size limit. Only the first of these bags finds its letter.
 { yes 'bag 1 a l c' | head -n 100000; echo run; } | "$PROGRAM" > out
 test "$(grep -c 'MISSED the Lark' out)" = 99999
+
+# Inventing a night is a search, which has to end every time.
+yes next | head -n 2000 | "$PROGRAM" > out
+test "$(grep -c '^NIGHT' out)" = 2001
