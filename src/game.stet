@@ -16,7 +16,8 @@ pub type Game {
   number: NightNumber,
   tonight: Puzzle,
   plan: List<Bag> = [],
-  bags_made: Size = 0,  // Labels aren't used again after a bag is scrapped.
+  bags_made: Size = 0,       // Labels aren't used again after a bag is scrapped.
+  hinted_bag: Size? = none,  // The position in the solution that the last hint was about.
 }
 
 table Command | usage: Str                            | purpose: Str {
@@ -26,6 +27,7 @@ table Command | usage: Str                            | purpose: Str {
   plan        | "plan"                                | "list your bags"
   run         | "run"                                 | "run the night, as often as you like"
   show        | "show"                                | "show the map, trains and letters"
+  hint        | "hint"                                | "ask the postmaster"
   next        | "next"                                | "go on to the next night"
   night       | "night 3"                             | "go to any night"
   help        | "help"                                | "show this page"
@@ -75,6 +77,7 @@ fn Game.obey(edit self, command: Command, words: [Text]) -> Reply {
     (:plan, []) => @list_plan()
     (:run, []) => @run()
     (:show, []) => @opening()
+    (:hint, []) => @hint()
     (:next, []) => @go_to(@number.checked_add(1))
     (:night, [number]) => @go_to(number.to_int())
     (:help, _) => help()
@@ -124,6 +127,28 @@ fn Game.run(self) -> Text {
   }
 
   "{report.journeys(outcome, @plan, letters)}\n\n{verdict}"
+}
+
+// Points to the postmaster's first bag that the plan lacks, and spells it out if asked again.
+fn Game.hint(edit self) -> Text {
+  solution = @tonight.solution
+  if night.run(@tonight.network.offices, @plan).is_won(@tonight.letters) {
+    return "Your plan needs no help. Type \"run\"."
+  }
+
+  position = solution.find_where(wanted => not @plan.any(bag => bag.is_like(wanted))) else {
+    spare = @plan.filter(bag => not solution.any(wanted => bag.is_like(wanted)))
+    return "You have all of the postmaster's bags. Scrap {spare.map(bag => bag.label).join(", ")}."
+  }
+
+  bag = solution[position]
+  if @hinted_bag == position {
+    return "The postmaster would say: bag {orders.format_bag(bag)}"
+  }
+
+  @hinted_bag = position
+  "The postmaster has a bag from {bag.rides[0].from.station.title} that holds just "
+    + "{orders.format_numbers(bag.letters)}.\nAsk again for its trains."
 }
 
 fn Game.go_to(edit self, number: Int?) -> Text {

@@ -66,3 +66,30 @@ test "the last night has no next" {
   var game = Game.new(Int.max_value())
   expect game.said("next") == "There's no such night."
 }
+
+test "a hint gives a bag's letters first, and its trains next" {
+  var game = Game.new(4)
+  expect game.said("hint")
+    == "The postmaster has a bag from Brook that holds just 1 2.\nAsk again for its trains."
+  expect game.said("hint") == "The postmaster would say: bag 1 2 from Brook by Lark to Ashby"
+}
+
+// Does what the hints say, and returns the first that isn't about a missing bag.
+fn Game.follow_hints(edit self) -> Text {
+  loop {
+    hint = @said("hint")
+    if hint.strip_prefix("The postmaster would say: ") is some(order) { _ = @said(order) }
+    if not hint.starts_with("The postmaster") { return hint }
+  }
+}
+
+test "following the hints wins the night" {
+  var game = Game.new(each(1..=30))
+  expect game.follow_hints() == "Your plan needs no help. Type \"run\"."
+}
+
+test "the last hint names the bags that are in the way" {
+  var game = Game.new(1)
+  _ = game.said("bag 1 a l b")
+  expect game.follow_hints() == "You have all of the postmaster's bags. Scrap A."
+}
