@@ -1,6 +1,7 @@
 // One sitting: takes a line from the player, and returns the reply.
+import ./clock
 import ./lessons
-import ./night
+import ./night { Night }
 import ./orders { Refusal }
 import ./posters
 import ./postmaster { Level }
@@ -26,6 +27,8 @@ table Command | usage: Str                            | purpose: Str {
   clear       | "clear"                               | "scrap every bag"
   plan        | "plan"                                | "list your bags"
   run         | "run"                                 | "run the night, as often as you like"
+  at          | "at 23:15"                            | "see where each letter would be by then"
+  board       | "board Crewe"                         | "list the trains that pass a station"
   show        | "show"                                | "show the map, trains and letters"
   hint        | "hint"                                | "ask the postmaster"
   next        | "next"                                | "go on to the next night"
@@ -76,6 +79,9 @@ fn Game.obey(edit self, command: Command, words: [Text]) -> Reply {
     (:clear, []) => @clear()
     (:plan, []) => @list_plan()
     (:run, []) => @run()
+    (:at, [time]) => @look_at(time)
+    (:board, [name]) =>
+      posters.board(@tonight.network, orders.parse_station(@tonight.network, name))
     (:show, []) => @opening()
     (:hint, []) => @hint()
     (:next, []) => @go_to(@number.checked_add(1))
@@ -115,9 +121,16 @@ fn Game.list_plan(self) -> Text {
   lines.join("\n")
 }
 
+fn Game.outcome(self) -> Night { night.run(@tonight.network.offices, @plan) }
+
+fn Game.look_at(self, word: Str) -> Text {
+  time = clock.parse(word) else fail Refusal { message: "Give a time such as 23:15 or 00:40." }
+  report.whereabouts(@outcome(), @plan, @tonight.letters, time)
+}
+
 fn Game.run(self) -> Text {
   letters = @tonight.letters
-  outcome = night.run(@tonight.network.offices, @plan)
+  outcome = @outcome()
   on_time = letters.count(letter => outcome.is_on_time(letter))
   verdict = if outcome.is_won(letters) {
     "Every letter is on time! You used {@plan.size.with_noun("bag", "bags")}, and the postmaster "
@@ -132,9 +145,7 @@ fn Game.run(self) -> Text {
 // Points to the postmaster's first bag that the plan lacks, and spells it out if asked again.
 fn Game.hint(edit self) -> Text {
   solution = @tonight.solution
-  if night.run(@tonight.network.offices, @plan).is_won(@tonight.letters) {
-    return "Your plan needs no help. Type \"run\"."
-  }
+  if @outcome().is_won(@tonight.letters) { return "Your plan needs no help. Type \"run\"." }
 
   position = solution.find_where(wanted => not @plan.any(bag => bag.is_like(wanted))) else {
     spare = @plan.filter(bag => not solution.any(wanted => bag.is_like(wanted)))

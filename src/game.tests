@@ -93,3 +93,26 @@ test "the last hint names the bags that are in the way" {
   _ = game.said("bag 1 a l b")
   expect game.follow_hints() == "You have all of the postmaster's bags. Scrap A."
 }
+
+test "at shows each letter's one place" {
+  var game = Game.new(4)
+  for line in ["bag 1 2 b l a", "bag 2 a m c"] { _ = game.said(line) }
+  expect game.said("at 22:35") == """
+    At 22:35
+      Letter 1 is delivered, at 22:20
+      Letter 2 is in bag B on the hook at Ashby
+      Letter 3 is waiting at Brook
+    """
+  expect game.said("at midnight") == "Give a time such as 23:15 or 00:40."
+}
+
+test "a station's board is in order of time" {
+  var game = Game.new(3)
+  expect game.said("board b") == """
+    Trains through Brook*
+      22:20 Lark    from Ashby   for Crewe
+      22:30 Meteor  from Derby   for Ashby
+      22:45 Nomad   starts here  for Crewe
+      22:55 Owl     from Crewe   for Derby
+    """
+}

@@ -72,6 +72,24 @@ fn timetable_row(network: Network, service: Service) -> Text {
   "  {service.train.title.pad_end(name_width)}  {passes.join("  ").trim_end()}"
 }
 
+// Lists the trains through one station in order of time, which shows the connections there.
+pub fn board(network: Network, station: Station) -> Text {
+  rows = network.services.filter_map(service => {
+    index = try service.passes.find_where(pass => pass.station == station)
+    (service.passes[index].time, board_row(network, service, index))
+  })
+
+  lines = rows.sorted().map(((time, row)) => "  {clock.format(time)} {row}")
+  "Trains through {starred(network, station)}\n{lines.join("\n")}"
+}
+
+fn board_row(network: Network, service: Service, index: Size) -> Text {
+  names = service.passes.map(pass => starred(network, pass.station))
+  from = if index == 0 { "starts here" } else { "from {names[index - 1]}" }
+  onward = if index == names.size - 1 { "ends here" } else { "for {names[index + 1..].join(", ")}" }
+  "{service.train.title.pad_end(name_width)}  {from.pad_end(11)}  {onward}"
+}
+
 fn letter_list(letters: [Letter]) -> Text {
   "Letters\n" + letters.map(letter => "  {letter.number}  {address(letter)}").join("\n")
 }

@@ -10,6 +10,14 @@ pub fn journeys(outcome: Night, plan: [Bag], letters: [Letter]) -> Text {
   letters.map(letter => journey(outcome, plan, letter)).join("\n")
 }
 
+pub fn whereabouts(outcome: Night, plan: [Bag], letters: [Letter], time: Minute) -> Text {
+  lines = letters.map(letter => {
+    "  Letter {letter.number} is {describe(plan, outcome.place_of(letter, time))}"
+  })
+
+  "At {clock.format(time)}\n{lines.join("\n")}"
+}
+
 fn journey(outcome: Night, plan: [Bag], letter: Letter) -> Text {
   var entries = List<Entry>()
   for trip in outcome.trips {
