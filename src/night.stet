@@ -1,7 +1,7 @@
 // Runs a plan through the night. The only record is the list of trips that bags made, and a
 // letter's place is always read from that.
 import ./clock { Minute }
-import ./railway { Bag, Letter, Ride, Station, Train }
+import ./railway { Bag, Letter, Ride, Station, Train, hook_minutes }
 
 // What becomes of a bag at the end of a ride.
 pub type Ending =
@@ -28,23 +28,101 @@ pub type Place =
   | delivered(Minute)
 
 pub type Night {
-  offices: List<Station>,
+  pub readonly offices: List<Station>,
   pub readonly trips: List<Trip> = [],
   misses: List<Miss> = [],
+}
+  // A hook holds one bag at a time, and a train drops one bag at a time.
+  claim every j in 0..@trips.size {
+    every i in 0..j {
+      take_turns_on_hook(@trips[i].ride, @trips[j].ride) and take_turns_in_net(@trips[i], @trips[j])
+    }
+  }
+  // No bag leaves a station before it has arrived there.
+  claim every j in 0..@trips.size {
+    if @trips[j].leg > 0 {
+      any i in 0..j { is_relay(@trips[i], @trips[j]) }
+    }
+  }
+  // A letter is never in two bags at once.
+  claim every j in 0..@trips.size {
+    every i in 0..j {
+      every letter in @trips[j].letters {
+        if @trips[i].letters.has(letter) { lands_before(@trips[i], @trips[j]) }
+      }
+    }
+  }
+  // A letter's journey starts where it was posted, and has no gaps.
+  claim every j in 0..@trips.size {
+    every letter in @trips[j].letters { continues_journey(@trips[..j], @trips[j], letter) }
+  }
+  // Only a sorting office opens a bag.
+  claim every trip in @trips {
+    if trip.ending == :opened { @offices.has(trip.ride.to.station) }
+  }
+
+spec fn take_turns_on_hook(one: Ride, other: Ride) -> Bool {
+  one.from.station != other.from.station
+    or one.from.time <= other.from.time - hook_minutes
+    or other.from.time <= one.from.time - hook_minutes
+}
+
+spec fn take_turns_in_net(earlier: Trip, later: Trip) -> Bool {
+  earlier.ride.train != later.ride.train
+    or earlier.ride.to.station != later.ride.to.station
+    or later.ending == :carried_on
+}
+
+// The earlier bag is off its train by the time that the later one goes on the hook.
+spec fn lands_before(earlier: Trip, later: Trip) -> Bool {
+  earlier.ending != :carried_on and earlier.ride.to.time <= later.ride.from.time - hook_minutes
+}
+
+spec fn is_relay(earlier: Trip, later: Trip) -> Bool {
+  earlier.bag == later.bag
+    and earlier.leg + 1 == later.leg
+    and earlier.ride.to.station == later.ride.from.station
+    and lands_before(earlier, later)
+}
+
+// The trip leaves from where the letter last was, and in the same bag unless that one was opened.
+spec fn continues_journey(before: [Trip], trip: Trip, letter: Letter) -> Bool {
+  last = before.find_last_where(each => each.letters.has(letter))
+    else return trip.ride.from.station == letter.from
+  before[last].ride.to.station == trip.ride.from.station
+    and (before[last].bag == trip.bag or before[last].ending == :opened)
 }
 
 // One ride of one bag in the plan.
 data Booking { bag: Size, leg: Size, ride: Ride }
 
 pub fn run(offices: [Station], plan: [Bag]) -> Night {
+  // Nothing travels except as the plan says, and the sorting offices are the ones that were given.
+  claim every trip in result.trips { follows_plan(trip, plan) }
+  claim result.offices == offices
+
   var night = Night { offices }
-  for booking in in_hanging_order(plan) { night.hang(booking, plan[booking.bag]) }
+  for booking in in_hanging_order(plan) {
+    invariant every trip in night.trips { follows_plan(trip, plan) }
+
+    night.hang(booking, plan[booking.bag])
+  }
 
   night
 }
 
+spec fn follows_plan(trip: Trip, plan: [Bag]) -> Bool {
+  trip.bag < plan.size
+    and plan[trip.bag].rides.get(trip.leg) == trip.ride
+    and every letter in trip.letters { plan[trip.bag].letters.has(letter) }
+}
+
 // The sort is stable, so if two bags are due on a hook together, the earlier in the plan gets it.
 fn in_hanging_order(plan: [Bag]) -> List<Booking> {
+  claim every booking in result {
+    booking.bag < plan.size and plan[booking.bag].rides.get(booking.leg) == booking.ride
+  }
+
   var bookings = List<Booking>()
   for position, bag in plan {
     for leg, ride in bag.rides { bookings.push(Booking { bag: position, leg, ride }) }
@@ -110,7 +188,21 @@ pub fn Night.is_on_time(self, letter: Letter) -> Bool {
   @delivered_at(letter) is some(time) and time <= letter.due
 }
 
-pub fn Night.is_won(self, letters: [Letter]) -> Bool { letters.all(letter => @is_on_time(letter)) }
+pub fn Night.is_won(self, letters: [Letter]) -> Bool {
+  // A night is won only if each letter was dropped at its address by its deadline.
+  claim if result {
+    every letter in letters {
+      any trip in @trips {
+        trip.letters.has(letter)
+          and trip.ending is :opened | :handed_over
+          and trip.ride.to.station == letter.to
+          and trip.ride.to.time <= letter.due
+      }
+    }
+  }
+
+  letters.all(letter => @is_on_time(letter))
+}
 
 // Returns the letter's place once everything that happens in that minute has happened.
 pub fn Night.place_of(self, letter: Letter, time: Minute) -> Place {
