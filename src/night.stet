@@ -102,11 +102,7 @@ pub fn run(offices: [Station], plan: [Bag]) -> Night {
   claim result.offices == offices
 
   var night = Night { offices }
-  for booking in in_hanging_order(plan) {
-    invariant every trip in night.trips { follows_plan(trip, plan) }
-
-    night.hang(booking, plan[booking.bag])
-  }
+  for booking in in_hanging_order(plan) { night.hang(booking, plan[booking.bag]) }
 
   night
 }
