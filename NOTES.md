@@ -14,3 +14,17 @@ SPEC.md is a brief, so these were decided here. The owner may want them otherwis
 4. A letter changes bags only at a sorting office.
 5. Every night that I'm given can be won: all of its letters can be delivered on time.
 6. I'm told that I've won only if every letter reached its address by its deadline, and I'm told of every connection that was missed.
+
+## Other rules
+- Every letter is at its station before the first train. One that arrives in the minute of its deadline is on time.
+- A bag that lands exactly 10 minutes before its next train makes it, and a hook is free again in the minute when its bag is snatched.
+- A plan may have clashes and missed connections, which only show when it's run. An order is refused only if it can't be read, or names a letter or a ride that tonight doesn't have.
+- If two bags want a hook, the one that's due on it first gets it. In a tie, it's the one that was ordered first.
+- If two bags on a train are meant for the same net, the first to be snatched is dropped. The other stays aboard for the rest of the night.
+- A new bag leaves without any letter that isn't there, and isn't hung if it would be empty. If it can't get its first hook, its letters stay free for another bag.
+- A bag that misses a later train stays sealed where it is, even at a sorting office. Only its first miss is reported.
+- A bag that changes trains isn't opened or delivered at that station.
+- A night is won if every letter is on time, even if some spare bag missed its train. The count of bags is just for pride.
+- The same number always gives the same night. Among routes of up to three rides, an invented night can't be won without a shared bag, or without a letter setting off away from its address.
+- Nothing is saved, and going to a night empties the plan.
+- Times run from noon to noon, so `at 09:00` is the morning after.
