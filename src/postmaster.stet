@@ -35,7 +35,9 @@ pub fn invent(level: Level, seed: Int) -> Puzzle {
     routed = post_letters(edit rng, network, every_route, level.letters) else continue
     letters = routed.map(((letter, _)) => letter)
     choices = letters.map(letter => every_route.filter(route => route.suits(letter)))
-    if needs_wrong_way(network, choices) and needs_bundling(choices) {
+    if needs_wrong_way(network, choices)
+        and needs_bundling(choices)
+        and not can_win_the_right_way(network, letters) {
       return Puzzle.checked(level.title, briefing, network, letters, routes.to_plan(routed))
         else panic("routes that fit together win the night")
     }
@@ -103,6 +105,16 @@ fn needs_wrong_way(network: Network, choices: [List<Route>]) -> Bool {
   not routes.can_combine(obvious, may_share_bags: true)
 }
 
+// `needs_wrong_way` only sees routes that are at no station twice, and a player may double back.
+fn can_win_the_right_way(network: Network, letters: [Letter]) -> Bool {
+  choices = letters.map(letter => {
+    routes.routes_for(network, letter, max_rides).filter(route => not is_wrong_way(network, route))
+  })
+
+  routes.can_combine(choices, may_share_bags: true)
+}
+
+// Doubling back can't help here, since a letter with bags of its own could leave out the loop.
 fn needs_bundling(choices: [List<Route>]) -> Bool {
   not routes.can_combine(choices, may_share_bags: false)
 }

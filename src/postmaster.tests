@@ -1,4 +1,5 @@
 import ./night
+import ./player
 
 test "an invented night has its full post, and its plan misses nothing" (level: Level, seed: Int) {
   tonight = invent(level, seed)
@@ -13,6 +14,26 @@ test "an invented night has its full post, and its plan misses nothing" (level: 
     tonight.network.distance(first.ride.to.station, letter.to)
       > tonight.network.distance(letter.from, letter.to)
   })
+}
+
+fn expect_no_easy_win(tonight: Puzzle) {
+  expect player.can_win(tonight, :no_handicap)
+  expect not player.can_win(tonight, :never_sets_off_away)
+  expect not player.can_win(tonight, :never_shares_a_bag)
+}
+
+test "no invented night is won without a wrong way, or without a shared bag" (
+  level: Level,
+  seed: Int,
+) {
+  set_time_limit(120s)
+  expect_no_easy_win(invent(level, seed))
+}
+
+test "nor are those that a letter could once win by doubling back" {
+  set_time_limit(120s)
+  expect_no_easy_win(invent(:main_line, 20))
+  for number in [70, 123, 198, 303] { expect_no_easy_win(invent(:christmas, number)) }
 }
 
 test "a night depends on its number alone" {

@@ -12,24 +12,57 @@ pub data Route { from: Station, to: Station, arrival: Minute, stages: List<Stage
 // Returns every route of up to `max_rides` rides that's at no station twice, by order of arrival.
 pub fn all_routes(network: Network, max_rides: Int) -> List<Route> {
   rides = network.services.flat_map(service => service.rides())
-  var longest = rides.map(ride => {
+  routes = grow(network, rides, rides, max_rides, (route, next) => {
+    not route.has_ride(ride => ride.from.station == next.to.station)
+  })
+
+  routes.sorted_by(route => route.arrival)
+}
+
+// Returns the letter's routes that are on time, even those that double back. That can pay: a letter
+// may pass its address in a shared bag, be sorted farther on, and return.
+pub fn routes_for(network: Network, letter: Letter, max_rides: Int) -> List<Route> {
+  rides = network.services.flat_map(each => each.rides()).filter(ride => ride.to.time <= letter.due)
+  starts = rides.filter(ride => ride.from.station == letter.from)
+  routes = grow(network, starts, rides, max_rides, (route, _) => {
+    not (route.to == letter.to and network.offices.has(route.to))  // It has been delivered.
+  })
+
+  routes.filter(route => route.suits(letter))
+}
+
+// Returns the routes that begin with one of `starts`, and go on by any of `rides` that they may
+// take.
+fn grow(
+  network: Network,
+  starts: [Ride],
+  rides: [Ride],
+  max_rides: Int,
+  may_take: fn(Route, Ride) -> Bool,
+) -> List<Route> {
+  var longest = starts.map(ride => {
     Route { from: ride.from.station, to: ride.to.station, arrival: ride.to.time, stages: [[ride]] }
   })
 
   var routes = copy longest
   for _ in 1..max_rides {
-    longest =
-      longest.flat_map(route => rides.filter_map(ride => route.continued(ride, network.offices)))
+    longest = longest.flat_map(route => rides.filter_map(ride => {
+      if not (route.connects_with(ride) and may_take(route, ride)) { return none }
+      route.continued(ride, network.offices)
+    }))
+
     routes.extend(longest)
   }
 
-  routes.sorted_by(route => route.arrival)
+  routes
 }
 
-fn Route.continued(self, ride: Ride, offices: [Station]) -> Route? {
-  if ride.from.station != @to or ride.hung_at() < @arrival { return none }
-  if @has_ride(each => each.from.station == ride.to.station) { return none }
+fn Route.connects_with(self, ride: Ride) -> Bool {
+  ride.from.station == @to and @arrival <= ride.hung_at()
+}
 
+// A bag could stay sealed at a sorting office, but filling a new one there does as well.
+fn Route.continued(self, ride: Ride, offices: [Station]) -> Route {
   var stages = copy @stages
   if offices.has(@to) { stages.push([ride]) } else { stages[stages.size - 1].push(ride) }
   Route { from: @from, to: ride.to.station, arrival: ride.to.time, stages }

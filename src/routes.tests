@@ -1,3 +1,4 @@
+import ./clock
 import ./lessons
 import ./night
 import ./sample
@@ -6,9 +7,25 @@ fn letter_for(route: Route, number: Int) -> Letter {
   Letter { number, from: route.from, to: route.to, due: route.arrival }
 }
 
+// Every route between two stations, even those that double back.
+fn roundabout_routes(network: Network) -> List<Route> {
+  network.sites.flat_map(start => network.sites.flat_map(end => {
+    if start == end { return List<Route>() }
+    letter = Letter { number: 1, from: start.station, to: end.station, due: clock.last_minute }
+    routes_for(network, letter, 4)
+  }))
+}
+
+test "a letter may pass its address, be sorted, and come back" {
+  routes = routes_for(sample.network(), sample.letter(1), 3)
+  expect routes.map(route => route.stages.map(stage => stage.map(ride => ride.to.station)))
+    == [[[:brook]], [[:crewe], [:brook]]]
+}
+
 test "two routes fit together exactly when the night delivers both letters by them" {
   network = sample.network()
-  routes = all_routes(network, 4)
+  routes = roundabout_routes(network)
+  expect all_routes(network, 4).all(route => routes.has(route))
   for one in routes {
     for other in routes {
       letters = [letter_for(one, 1), letter_for(other, 2)]

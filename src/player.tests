@@ -1,0 +1,91 @@
+// A player who tries everything, as a check on the postmaster's search. It knows nothing of
+// routes.stet: a letter may double back, or stay sealed at a sorting office, and only the night
+// itself says whether a plan wins.
+import ./night
+import ./puzzle { Puzzle }
+import ./railway { Bag, Letter, Network, Ride, Station }
+
+const max_rides = 3
+
+pub type Handicap = no_handicap | never_sets_off_away | never_shares_a_bag
+
+// The rides of each bag that a letter travels in.
+type Way = List<List<Ride>>
+
+data Choice { letter: Letter, ways: List<Way> }
+
+pub fn can_win(tonight: Puzzle, handicap: Handicap) -> Bool {
+  network = tonight.network
+  rides = network.services.flat_map(service => service.rides())
+  choices = tonight.letters.map(letter => {
+    starts = rides.filter(ride => {
+      ride.from.station == letter.from
+        and not (handicap == :never_sets_off_away and leads_away(network, ride, letter.to))
+    })
+
+    Choice { letter, ways: starts.flat_map(ride => ways_from([[ride]], rides, letter)) }
+  })
+
+  can_finish(network.offices, [], [], choices, may_share: handicap != :never_shares_a_bag)
+}
+
+fn leads_away(network: Network, ride: Ride, address: Station) -> Bool {
+  network.distance(ride.to.station, address) > network.distance(ride.from.station, address)
+}
+
+// Returns every way to the letter's address that begins like this, even those that can't work.
+fn ways_from(start: Way, rides: [Ride], letter: Letter) -> List<Way> {
+  bag = start[start.size - 1]
+  here = bag[bag.size - 1].to
+  if here.time > letter.due { return [] }
+
+  var ways = List<Way>()
+  if here.station == letter.to { ways.push(start) }
+  if start.sum(each => each.size) == max_rides { return ways }
+
+  for ride in rides {
+    if ride.from.station == here.station and ride.from.time >= here.time {
+      ways.append(ways_from(start + [[ride]], rides, letter))
+      ways.append(ways_from(copy start[..start.size - 1] + [bag + [ride]], rides, letter))
+    }
+  }
+
+  ways
+}
+
+// Adding a letter never helps the others, so a way that fails now needn't be tried again.
+fn can_finish(
+  offices: [Station],
+  plan: [Bag],
+  sent: [Letter],
+  choices: [Choice],
+  may_share: Bool,
+) -> Bool {
+  var open = choices.map(choice => Choice {
+    letter: choice.letter,
+    ways: choice.ways.filter(way => {
+      bags = with_letter(plan, choice.letter, way)
+      (may_share or bags.all(bag => bag.letters.size == 1))
+        and night.run(offices, bags).is_won(copy sent + [choice.letter])
+    }),
+  })
+
+  next = open.remove(open.find_min_by(choice => choice.ways.size) else return true)
+  next.ways.any(way => {
+    bags = with_letter(plan, next.letter, way)
+    can_finish(offices, bags, copy sent + [next.letter], open, may_share)
+  })
+}
+
+fn with_letter(plan: [Bag], letter: Letter, way: Way) -> List<Bag> {
+  var bags = copy plan
+  for rides in way {
+    if bags.find_where(bag => bag.rides == rides) is some(position) {
+      bags[position].letters.push(letter)
+    } else {
+      bags.push(Bag { label: "", letters: [letter], rides })
+    }
+  }
+
+  bags
+}
