@@ -1,5 +1,7 @@
 // Runs a plan through the night. The only record is the list of trips that bags made, and a
 // letter's place is always read from that.
+part night_proofs
+
 import ./clock { Minute }
 import ./railway { Bag, Letter, Ride, Station, Train, hook_minutes }
 
@@ -38,7 +40,7 @@ pub type Night {
       take_turns_on_hook(@trips[i].ride, @trips[j].ride) and take_turns_in_net(@trips[i], @trips[j])
     }
   }
-  // No bag leaves a station before it has arrived there.
+  // No bag leaves a station before it has arrived there, and it leaves with the letters it brought.
   claim every j in 0..@trips.size {
     if @trips[j].leg > 0 {
       any i in 0..j { is_relay(@trips[i], @trips[j]) }
@@ -52,13 +54,23 @@ pub type Night {
       }
     }
   }
-  // A letter's journey starts where it was posted, and has no gaps.
+  // A letter's journey starts where it was posted and has no gaps, and it changes bags only where
+  // one was opened.
   claim every j in 0..@trips.size {
     every letter in @trips[j].letters { continues_journey(@trips[..j], @trips[j], letter) }
   }
-  // Only a sorting office opens a bag.
-  claim every trip in @trips {
-    if trip.ending == :opened { @offices.has(trip.ride.to.station) }
+  // Only a sorting office opens a bag, and it opens every one that ends there. Any other station
+  // accepts a bag exactly if all of its letters are for that station.
+  claim every trip in @trips { ends_rightly(trip, @offices) }
+  // No letter leaves a bag that's waiting for its next train.
+  claim every i in 0..@trips.size {
+    if @trips[i].ending == :relayed { stays_together(@trips, i) }
+  }
+  // A letter that has been delivered never travels again.
+  claim every j in 0..@trips.size {
+    every i in 0..j {
+      every letter in @trips[j].letters { not is_delivery(@trips[i], letter) }
+    }
   }
 
 spec fn take_turns_on_hook(one: Ride, other: Ride) -> Bool {
@@ -79,25 +91,61 @@ spec fn lands_before(earlier: Trip, later: Trip) -> Bool {
 }
 
 spec fn is_relay(earlier: Trip, later: Trip) -> Bool {
-  earlier.bag == later.bag
+  earlier.ending == :relayed
+    and earlier.bag == later.bag
     and earlier.leg + 1 == later.leg
+    and hold_the_same(earlier, later)
     and earlier.ride.to.station == later.ride.from.station
     and lands_before(earlier, later)
 }
 
-// The trip leaves from where the letter last was, and in the same bag unless that one was opened.
+spec fn hold_the_same(one: Trip, other: Trip) -> Bool {
+  (every letter in one.letters { other.letters.has(letter) })
+    and every letter in other.letters { one.letters.has(letter) }
+}
+
+// The trip leaves from where the letter last was, in the same bag unless that one was opened.
 spec fn continues_journey(before: [Trip], trip: Trip, letter: Letter) -> Bool {
   last = before.find_last_where(each => each.letters.has(letter))
-    else return trip.ride.from.station == letter.from
-  before[last].ride.to.station == trip.ride.from.station
-    and (before[last].bag == trip.bag or before[last].ending == :opened)
+    else return trip.leg == 0 and trip.ride.from.station == letter.from
+  if trip.leg > 0 { return is_relay(before[last], trip) }
+  before[last].ending == :opened and before[last].ride.to.station == trip.ride.from.station
+}
+
+spec fn ends_rightly(trip: Trip, offices: [Station]) -> Bool {
+  here = trip.ride.to.station
+  is_all_for_here = every letter in trip.letters { letter.to == here }
+  match trip.ending {
+    :opened => offices.has(here)
+    :handed_over => not offices.has(here) and is_all_for_here
+    :left_sealed => not offices.has(here) and not is_all_for_here
+    :relayed | :carried_on => true
+  }
+}
+
+// The trip's letters go on all together, or else none of them travels again.
+spec fn stays_together(trips: [Trip], i: Int) -> Bool {
+  require 0 <= i < trips.size
+
+  (any j in i + 1..trips.size { hold_the_same(trips[i], trips[j]) })
+    or every j in i + 1..trips.size {
+      every letter in trips[i].letters { not trips[j].letters.has(letter) }
+    }
+}
+
+// The trip leaves the letter at its address, and out of its bag.
+spec fn is_delivery(trip: Trip, letter: Letter) -> Bool {
+  trip.letters.has(letter)
+    and trip.ending is :opened | :handed_over
+    and trip.ride.to.station == letter.to
 }
 
 // One ride of one bag in the plan.
 data Booking { bag: Size, leg: Size, ride: Ride }
 
 pub fn run(offices: [Station], plan: [Bag]) -> Night {
-  // Nothing travels except as the plan says, and the sorting offices are the ones that were given.
+  // Nothing travels except as the plan says, a bag stays sealed until its last ride has ended, and
+  // the sorting offices are the ones that were given.
   claim every trip in result.trips { follows_plan(trip, plan) }
   claim result.offices == offices
 
@@ -108,9 +156,14 @@ pub fn run(offices: [Station], plan: [Bag]) -> Night {
 }
 
 spec fn follows_plan(trip: Trip, plan: [Bag]) -> Bool {
-  trip.bag < plan.size
-    and plan[trip.bag].rides.get(trip.leg) == trip.ride
-    and every letter in trip.letters { plan[trip.bag].letters.has(letter) }
+  trip.bag < plan.size and follows_order(trip, plan[trip.bag])
+}
+
+spec fn follows_order(trip: Trip, order: Bag) -> Bool {
+  is_last = trip.leg == order.rides.size - 1
+  order.rides.get(trip.leg) == trip.ride
+    and (trip.ending == :carried_on or (trip.ending == :relayed) != is_last)
+    and every letter in trip.letters { order.letters.has(letter) }
 }
 
 // The sort is stable, so if two bags are due on a hook together, the earlier in the plan gets it.
@@ -129,6 +182,10 @@ fn in_hanging_order(plan: [Bag]) -> List<Booking> {
 
 // Hangs the bag with those of its letters that are ready, and records a miss for the others.
 fn Night.hang(edit self, booking: Booking, order: Bag) {
+  proved require every trip in @trips {
+    if trip.bag == booking.bag { follows_order(trip, order) }
+  }
+
   Booking { bag, leg, ride } = booking
   letters = order.letters.filter(letter => @is_ready(letter, booking))
   for letter in order.letters {
@@ -147,7 +204,13 @@ fn Night.hang(edit self, booking: Booking, order: Bag) {
   }
 
   ending = @ending_of(ride, letters, is_last: leg == order.rides.size - 1)
-  @trips.push(Trip { bag, leg, ride, letters, ending })
+  trip = Trip { bag, leg, ride, letters, ending }
+  proof relay_is_whole(self, order, trip)
+  proof keeps_relays(self, trip)
+  proof keeps_together(self, trip)
+  proof keeps_apart(self, trip)
+  proof keeps_journeys(self, trip)
+  @trips.push(trip)
 }
 
 // A bag is filled from loose letters for its first ride, and after that it keeps what it has.
@@ -189,10 +252,7 @@ pub fn Night.is_won(self, letters: [Letter]) -> Bool {
   claim if result {
     every letter in letters {
       any trip in @trips {
-        trip.letters.has(letter)
-          and trip.ending is :opened | :handed_over
-          and trip.ride.to.station == letter.to
-          and trip.ride.to.time <= letter.due
+        is_delivery(trip, letter) and trip.ride.to.time <= letter.due
       }
     }
   }

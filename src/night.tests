@@ -78,3 +78,18 @@ test "a stranded bag doesn't skip ahead to a later ride from the same station" {
   ])
   expect night.place_of(letter(1), clock.at(6, 0)) == :sealed(0, :brook)
 }
+
+test "a bag keeps all of its letters between trains, even at their address or a sorting office" {
+  night = run_sample([
+    bag("A", [1, 2], :ashby, [(:lark, :crewe), (:owl, :derby)]),
+    bag("B", [1], :crewe, [(:owl, :brook)]),
+  ])
+  expect night.trips.map(trip => trip.letters.size) == [2, 2] and night.causes(1) == [:not_ready]
+  expect night.place_of(letter(each(1, 2)), clock.at(6, 0)) == :sealed(0, :derby)
+}
+
+test "a letter that a sorting office has delivered can't be bagged again" {
+  night =
+    run_sample([bag("A", [2], :ashby, [(:lark, :crewe)]), bag("B", [2], :crewe, [(:owl, :derby)])])
+  expect night.is_on_time(letter(2)) and night.causes(2) == [:not_ready]
+}

@@ -1,0 +1,95 @@
+// Why one more trip keeps the claims on a Night.
+part of night
+
+spec fn last_holder(trips: [Trip], letter: Letter) -> Int? {
+  trips.find_last_where(trip => trip.letters.has(letter))
+}
+
+// The letter is lying where the trip starts: loose for a first ride, or else in the same bag.
+spec fn can_join(trips: [Trip], trip: Trip, letter: Letter) -> Bool {
+  at = last_holder(trips, letter)
+    else return trip.leg == 0 and letter.from == trip.ride.from.station
+  last = trips[at]
+  last.ride.to.station == trip.ride.from.station
+    and lands_before(last, trip)
+    and if trip.leg == 0 {
+      last.ending == :opened and letter.to != trip.ride.from.station
+    } else {
+      last.ending == :relayed and last.bag == trip.bag and last.leg + 1 == trip.leg
+    }
+}
+
+spec fn may_follow(trips: [Trip], trip: Trip) -> Bool {
+  trip.letters.size > 0 and every letter in trip.letters {
+    can_join(trips, trip, letter)
+      and if trip.leg > 0 and last_holder(trips, letter) is some(at) {
+        hold_the_same(trips[at], trip)
+      }
+  }
+}
+
+// If one letter of a relayed bag is ready for the next ride, they all are.
+proof fn relay_is_whole(night: Night, order: Bag, trip: Trip) {
+  require every each in night.trips {
+    if each.bag == trip.bag { follows_order(each, order) }
+  }
+
+  require trip.letters.size > 0,
+    every letter in trip.letters { can_join(night.trips, trip, letter) }
+  require every letter in order.letters {
+    if can_join(night.trips, trip, letter) { trip.letters.has(letter) }
+  }
+
+  claim may_follow(night.trips, trip)
+
+  trips = night.trips
+  prove every letter in trip.letters {
+    if trip.leg > 0 and last_holder(trips, letter) is some(at) { hold_the_same(trips[at], trip) }
+  } by {
+    if trip.leg > 0 and last_holder(trips, letter) is some(at) {
+      prove stays_together(trips, at)
+      prove every j in at + 1..trips.size { not hold_the_same(trips[at], trips[j]) }
+      prove every other in trips[at].letters { last_holder(trips, other) == at }
+      prove every other in trips[at].letters { trip.letters.has(other) }
+      prove every j in 0..trips.size {
+        if trips[j].bag == trip.bag and trips[j].leg == trips[at].leg { j == at }
+      }
+
+      prove every other in trip.letters { last_holder(trips, other) == at }
+    }
+  }
+}
+
+proof fn keeps_relays(night: Night, trip: Trip) {
+  require may_follow(night.trips, trip)
+  claim if trip.leg > 0 {
+    any i in 0..night.trips.size { is_relay(night.trips[i], trip) }
+  }
+
+  if trip.leg > 0 and last_holder(night.trips, trip.letters[0]) is some(at) {
+    prove is_relay(night.trips[at], trip)
+  }
+}
+
+proof fn keeps_together(night: Night, trip: Trip) {
+  require may_follow(night.trips, trip)
+  claim every i in 0..=night.trips.size {
+    if (night.trips + [trip])[i].ending == :relayed { stays_together(night.trips + [trip], i) }
+  }
+}
+
+proof fn keeps_apart(night: Night, trip: Trip) {
+  require may_follow(night.trips, trip)
+  claim every earlier in night.trips {
+    every letter in trip.letters {
+      if earlier.letters.has(letter) {
+        lands_before(earlier, trip) and not is_delivery(earlier, letter)
+      }
+    }
+  }
+}
+
+proof fn keeps_journeys(night: Night, trip: Trip) {
+  require may_follow(night.trips, trip)
+  claim every letter in trip.letters { continues_journey(night.trips, trip, letter) }
+}
