@@ -239,29 +239,43 @@ pub fn Trip.delivers(self, letter: Letter) -> Bool {
 }
 
 pub fn Night.delivered_at(self, letter: Letter) -> Minute? {
+  claim every trip in @trips {
+    if is_delivery(trip, letter) { result == trip.ride.to.time }
+  }
+
+  claim result is none or any trip in @trips { is_delivery(trip, letter) }
+
   last = try @last_trip(letter)
   if last.delivers(letter) { last.ride.to.time } else { none }
 }
 
 pub fn Night.is_on_time(self, letter: Letter) -> Bool {
+  claim result == met_deadline(@trips, letter)
+
   @delivered_at(letter) is some(time) and time <= letter.due
 }
 
 pub fn Night.is_won(self, letters: [Letter]) -> Bool {
-  // A night is won only if each letter was dropped at its address by its deadline.
-  claim if result {
-    every letter in letters {
-      any trip in @trips {
-        is_delivery(trip, letter) and trip.ride.to.time <= letter.due
-      }
-    }
-  }
+  // A night is won exactly if each letter was dropped at its address by its deadline.
+  claim result == every letter in letters { met_deadline(@trips, letter) }
 
   letters.all(letter => @is_on_time(letter))
 }
 
+pub spec fn met_deadline(trips: [Trip], letter: Letter) -> Bool {
+  any trip in trips {
+    is_delivery(trip, letter) and trip.ride.to.time <= letter.due
+  }
+}
+
 // Returns the letter's place once everything that happens in that minute has happened.
 pub fn Night.place_of(self, letter: Letter, time: Minute) -> Place {
+  // Every letter is always in exactly one place, and this is it.
+  claim is_at(@trips, letter, time, result)
+  claim every other: Place {
+    if is_at(@trips, letter, time, other) { other == result }
+  }
+
   trip = @trips.last_where(each => each.letters.has(letter) and each.ride.hung_at() <= time)
     else return :loose(letter.from)
   Ride { train, from, to } = trip.ride
@@ -269,6 +283,41 @@ pub fn Night.place_of(self, letter: Letter, time: Minute) -> Place {
   if time < to.time or trip.ending == :carried_on { return :aboard(trip.bag, train) }
   if trip.delivers(letter) { return :delivered(to.time) }
   if trip.ending == :opened { :loose(to.station) } else { :sealed(trip.bag, to.station) }
+}
+
+// What it means for a letter to be in a place. Any of its trips could put it there, so nothing here
+// says that there's only one such place, or that there's one at all.
+pub spec fn is_at(trips: [Trip], letter: Letter, time: Int, place: Place) -> Bool {
+  (place == :loose(letter.from) and is_untouched(trips, letter, 0, time)) or any trip in trips {
+    trip.letters.has(letter) and puts_at(trips, trip, letter, time, place)
+  }
+}
+
+spec fn puts_at(trips: [Trip], trip: Trip, letter: Letter, time: Int, place: Place) -> Bool {
+  Ride { train, from, to } = trip.ride
+  is_lying_there = to.time <= time and is_untouched(trips, letter, to.time, time)
+  match place {
+    :on_hook(bag, station) =>
+      bag == trip.bag and station == from.station and from.time - hook_minutes <= time < from.time
+    :aboard(bag, carrier) => bag == trip.bag
+      and carrier == train
+      and from.time <= time
+      and (time < to.time or trip.ending == :carried_on)
+    :sealed(bag, station) => bag == trip.bag
+      and station == to.station
+      and trip.ending is :relayed | :left_sealed
+      and is_lying_there
+    :loose(station) =>
+      station == to.station and station != letter.to and trip.ending == :opened and is_lying_there
+    :delivered(at) => is_delivery(trip, letter) and at == to.time and at <= time
+  }
+}
+
+// No bag with the letter in it went on a hook in those minutes.
+spec fn is_untouched(trips: [Trip], letter: Letter, first: Int, last: Int) -> Bool {
+  every trip in trips {
+    if trip.letters.has(letter) { not (first <= trip.ride.from.time - hook_minutes <= last) }
+  }
 }
 
 // Returns the connections that a letter missed. Once it has fallen out of a bag's plan, that bag's
