@@ -3,7 +3,7 @@
 part night_proofs
 
 import ./clock { Minute }
-import ./railway { Bag, Letter, Ride, Station, Train, hook_minutes }
+import ./railway { Bag, Letter, Pass, Ride, Station, Train, hook_minutes }
 
 // What becomes of a bag at the end of a ride.
 pub type Ending =
@@ -72,6 +72,14 @@ pub type Night {
       every letter in @trips[j].letters { not is_delivery(@trips[i], letter) }
     }
   }
+  // A bag is carried past its drop only if another was dropped there.
+  claim every j in 0..@trips.size {
+    if @trips[j].ending == :carried_on {
+      any i in 0..j { took_net(@trips[i], @trips[j]) }
+    }
+  }
+  // A letter misses a ride only if it wasn't there to be hung, or another bag had the hook.
+  claim every miss in @misses { has_cause(@trips, miss) }
 
 spec fn take_turns_on_hook(one: Ride, other: Ride) -> Bool {
   one.from.station != other.from.station
@@ -83,6 +91,31 @@ spec fn take_turns_in_net(earlier: Trip, later: Trip) -> Bool {
   earlier.ride.train != later.ride.train
     or earlier.ride.to.station != later.ride.to.station
     or later.ending == :carried_on
+}
+
+spec fn took_net(earlier: Trip, later: Trip) -> Bool {
+  earlier.ride.train == later.ride.train
+    and earlier.ride.to.station == later.ride.to.station
+    and earlier.ending != :carried_on
+}
+
+spec fn has_cause(trips: [Trip], miss: Miss) -> Bool {
+  Pass { station, time } = miss.ride.from
+  due = time - hook_minutes
+  match miss.cause {
+    :hook_taken(rival) => any trip in trips {
+      trip.bag == rival
+        and trip.ride.from.station == station
+        and trip.ride.from.time - hook_minutes <= due < trip.ride.from.time
+    }
+    :not_ready if miss.leg == 0 => not is_at(trips, miss.letter, due, :loose(station))
+    :not_ready => not any trip in trips {
+      trip.leg + 1 == miss.leg
+        and trip.ending == :relayed
+        and trip.letters.has(miss.letter)
+        and puts_at(trips, trip, miss.letter, due, :sealed(miss.bag, station))
+    }
+  }
 }
 
 // The earlier bag is off its train by the time that the later one goes on the hook.
@@ -149,10 +182,38 @@ pub fn run(offices: [Station], plan: [Bag]) -> Night {
   claim every trip in result.trips { follows_plan(trip, plan) }
   claim result.offices == offices
 
+  // Each ride that the plan has for a letter is either made or recorded as a miss.
+  claim every bag, order in plan {
+    every leg in 0..order.rides.size {
+      every letter in order.letters {
+        made(result.trips, bag, leg, letter) or missed(result.misses, bag, leg, letter)
+      }
+    }
+  }
+
   var night = Night { offices }
-  for booking in in_hanging_order(plan) { night.hang(booking, plan[booking.bag]) }
+  bookings = in_hanging_order(plan)
+  for done, booking in bookings {
+    invariant every trip in night.trips { follows_plan(trip, plan) }
+    invariant every later in bookings[done..] { night.is_no_later_than(later.ride) }
+    invariant every past in bookings[..done] { night.accounts_for(past, plan[past.bag]) }
+
+    night.hang(booking, plan[booking.bag])
+  }
 
   night
+}
+
+spec fn made(trips: [Trip], bag: Int, leg: Int, letter: Letter) -> Bool {
+  any trip in trips {
+    trip.bag == bag and trip.leg == leg and trip.letters.has(letter)
+  }
+}
+
+spec fn missed(misses: [Miss], bag: Int, leg: Int, letter: Letter) -> Bool {
+  any miss in misses {
+    miss.bag == bag and miss.leg == leg and miss.letter == letter
+  }
 }
 
 spec fn follows_plan(trip: Trip, plan: [Bag]) -> Bool {
@@ -172,6 +233,16 @@ fn in_hanging_order(plan: [Bag]) -> List<Booking> {
     booking.bag < plan.size and plan[booking.bag].rides.get(booking.leg) == booking.ride
   }
 
+  claim every bag, order in plan {
+    every leg in 0..order.rides.size {
+      any booking in result { booking.bag == bag and booking.leg == leg }
+    }
+  }
+
+  claim every j in 0..result.size {
+    every i in 0..j { result[i].ride.from.time <= result[j].ride.from.time }
+  }
+
   var bookings = List<Booking>()
   for position, bag in plan {
     for leg, ride in bag.rides { bookings.push(Booking { bag: position, leg, ride }) }
@@ -186,20 +257,24 @@ fn Night.hang(edit self, booking: Booking, order: Bag) {
     if trip.bag == booking.bag { follows_order(trip, order) }
   }
 
+  proved require @is_no_later_than(booking.ride)
+  claim @is_no_later_than(booking.ride)
+  claim (old @trips).is_prefix_of(@trips) and (old @misses).is_prefix_of(@misses)
+  claim @accounts_for(booking, order)
+
   Booking { bag, leg, ride } = booking
   letters = order.letters.filter(letter => @is_ready(letter, booking))
-  for letter in order.letters {
-    if not letters.has(letter) {
-      @misses.push(Miss { bag, leg, ride, letter, cause: :not_ready })
-    }
+  absent = order.letters.filter(letter => not letters.has(letter))
+  prove every letter in absent {
+    has_cause(@trips, Miss { bag, leg, ride, letter, cause: :not_ready })
+  } by {
+    absence_is_real(self, booking, letter)
   }
 
+  @record_misses(booking, absent, :not_ready)
   if letters.is_empty() { return }
   if @trips.first_where(trip => trip.ride.shares_hook_with(ride)) is some(rival) {
-    for letter in letters {
-      @misses.push(Miss { bag, leg, ride, letter, cause: :hook_taken(rival.bag) })
-    }
-
+    @record_misses(booking, letters, :hook_taken(rival.bag))
     return
   }
 
@@ -210,7 +285,27 @@ fn Night.hang(edit self, booking: Booking, order: Bag) {
   proof keeps_together(self, trip)
   proof keeps_apart(self, trip)
   proof keeps_journeys(self, trip)
+  proof keeps_causes(self, trip)
   @trips.push(trip)
+}
+
+fn Night.record_misses(edit self, booking: Booking, letters: [Letter], cause: Cause) {
+  proved require @is_no_later_than(booking.ride)
+  proved require every letter in letters {
+    has_cause(@trips, Miss {
+      bag: booking.bag,
+      leg: booking.leg,
+      ride: booking.ride,
+      letter,
+      cause,
+    })
+  }
+
+  claim @is_no_later_than(booking.ride) and (old @misses).is_prefix_of(@misses)
+  claim every letter in letters { missed(@misses, booking.bag, booking.leg, letter) }
+
+  Booking { bag, leg, ride } = booking
+  @misses.append(letters.map(letter => Miss { bag, leg, ride, letter, cause }))
 }
 
 // A bag is filled from loose letters for its first ride, and after that it keeps what it has.
@@ -323,7 +418,38 @@ spec fn is_untouched(trips: [Trip], letter: Letter, first: Int, last: Int) -> Bo
 // Returns the connections that a letter missed. Once it has fallen out of a bag's plan, that bag's
 // later rides are left out, since they'd only repeat the news.
 pub fn Night.misses_of(self, letter: Letter) -> List<Miss> {
+  claim every miss: Miss {
+    result.has(miss)
+      == (@misses.has(miss)
+        and miss.letter == letter
+        and was_due(@trips, miss.bag, miss.leg, letter))
+  }
+
   @misses.filter(miss => miss.letter == letter and (miss.leg == 0 or @was_relayed_for(miss)))
+}
+
+// It's the bag's first ride, or the bag was dropped for it with the letter inside.
+spec fn was_due(trips: [Trip], bag: Int, leg: Int, letter: Letter) -> Bool {
+  leg == 0 or any trip in trips {
+    trip.bag == bag and trip.leg + 1 == leg and trip.ending == :relayed and trip.letters.has(letter)
+  }
+}
+
+// If a letter was due on a ride and didn't make it, that's among its misses.
+pub proof fn no_miss_is_left_out(
+  offices: [Station],
+  plan: [Bag],
+  bag: Size,
+  leg: Size,
+  letter: Letter,
+) {
+  require bag < plan.size and leg < plan[bag].rides.size and plan[bag].letters.has(letter)
+
+  claim if run(offices, plan) returns night and night.misses_of(letter) returns told {
+    if was_due(night.trips, bag, leg, letter) {
+      made(night.trips, bag, leg, letter) or missed(told, bag, leg, letter)
+    }
+  }
 }
 
 fn Night.was_relayed_for(self, miss: Miss) -> Bool {

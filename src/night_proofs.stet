@@ -93,3 +93,45 @@ proof fn keeps_journeys(night: Night, trip: Trip) {
   require may_follow(night.trips, trip)
   claim every letter in trip.letters { continues_journey(night.trips, trip, letter) }
 }
+
+// Nothing that has happened so far is after this ride's time on the hook.
+spec fn Night.is_no_later_than(self, ride: Ride) -> Bool {
+  (every trip in @trips { trip.ride.from.time <= ride.from.time })
+    and every miss in @misses { miss.ride.from.time <= ride.from.time }
+}
+
+spec fn Night.accounts_for(self, booking: Booking, order: Bag) -> Bool {
+  every letter in order.letters {
+    made(@trips, booking.bag, booking.leg, letter)
+      or missed(@misses, booking.bag, booking.leg, letter)
+  }
+}
+
+proof fn keeps_causes(night: Night, trip: Trip) {
+  require night.is_no_later_than(trip.ride)
+  claim every miss in night.misses { has_cause(night.trips + [trip], miss) }
+}
+
+proof fn absence_is_real(night: Night, booking: Booking, letter: Letter) {
+  require night.is_no_later_than(booking.ride) and not night.is_ready(letter, booking)
+  claim has_cause(night.trips, Miss {
+    bag: booking.bag,
+    leg: booking.leg,
+    ride: booking.ride,
+    letter,
+    cause: :not_ready,
+  })
+
+  trips = night.trips
+  prove every i in 0..trips.size {
+    if trips[i].letters.has(letter)
+        and is_untouched(
+          trips,
+          letter,
+          trips[i].ride.to.time,
+          booking.ride.from.time - hook_minutes,
+        ) {
+      last_holder(trips, letter) == i
+    }
+  }
+}
