@@ -80,6 +80,8 @@ pub type Night {
   }
   // A letter misses a ride only if it wasn't there to be hung, or another bag had the hook.
   claim every miss in @misses { has_cause(@trips, miss) }
+  // No letter is said to have missed a ride that it made.
+  claim every miss in @misses { not made(@trips, miss.bag, miss.leg, miss.letter) }
 
 spec fn take_turns_on_hook(one: Ride, other: Ride) -> Bool {
   one.from.station != other.from.station
@@ -176,6 +178,10 @@ spec fn is_delivery(trip: Trip, letter: Letter) -> Bool {
 // One ride of one bag in the plan.
 data Booking { bag: Size, leg: Size, ride: Ride }
 
+fn Booking.miss(self, letter: Letter, cause: Cause) -> Miss {
+  Miss { bag: @bag, leg: @leg, ride: @ride, letter, cause }
+}
+
 pub fn run(offices: [Station], plan: [Bag]) -> Night {
   // Nothing travels except as the plan says, a bag stays sealed until its last ride has ended, and
   // the sorting offices are the ones that were given.
@@ -195,7 +201,7 @@ pub fn run(offices: [Station], plan: [Bag]) -> Night {
   bookings = in_hanging_order(plan)
   for done, booking in bookings {
     invariant every trip in night.trips { follows_plan(trip, plan) }
-    invariant every later in bookings[done..] { night.is_no_later_than(later.ride) }
+    invariant every later in bookings[done..] { night.is_before(later) }
     invariant every past in bookings[..done] { night.accounts_for(past, plan[past.bag]) }
 
     night.hang(booking, plan[booking.bag])
@@ -240,12 +246,23 @@ fn in_hanging_order(plan: [Bag]) -> List<Booking> {
   }
 
   claim every j in 0..result.size {
-    every i in 0..j { result[i].ride.from.time <= result[j].ride.from.time }
+    every i in 0..j { comes_before(result[i], result[j]) }
   }
 
   var bookings = List<Booking>()
   for position, bag in plan {
-    for leg, ride in bag.rides { bookings.push(Booking { bag: position, leg, ride }) }
+    invariant every each in bookings { each.bag < position }
+    invariant has_no_repeats(bookings)
+
+    for leg, ride in bag.rides {
+      invariant every each in bookings {
+        each.bag < position or (each.bag == position and each.leg < leg)
+      }
+
+      invariant has_no_repeats(bookings)
+
+      bookings.push(Booking { bag: position, leg, ride })
+    }
   }
 
   bookings.sorted_by(booking => booking.ride.hung_at())
@@ -257,17 +274,14 @@ fn Night.hang(edit self, booking: Booking, order: Bag) {
     if trip.bag == booking.bag { follows_order(trip, order) }
   }
 
-  proved require @is_no_later_than(booking.ride)
-  claim @is_no_later_than(booking.ride)
-  claim (old @trips).is_prefix_of(@trips) and (old @misses).is_prefix_of(@misses)
+  proved require @is_before(booking)
+  claim @only_adds(old self, booking)
   claim @accounts_for(booking, order)
 
   Booking { bag, leg, ride } = booking
   letters = order.letters.filter(letter => @is_ready(letter, booking))
   absent = order.letters.filter(letter => not letters.has(letter))
-  prove every letter in absent {
-    has_cause(@trips, Miss { bag, leg, ride, letter, cause: :not_ready })
-  } by {
+  prove every letter in absent { has_cause(@trips, booking.miss(letter, :not_ready)) } by {
     absence_is_real(self, booking, letter)
   }
 
@@ -290,22 +304,15 @@ fn Night.hang(edit self, booking: Booking, order: Bag) {
 }
 
 fn Night.record_misses(edit self, booking: Booking, letters: [Letter], cause: Cause) {
-  proved require @is_no_later_than(booking.ride)
   proved require every letter in letters {
-    has_cause(@trips, Miss {
-      bag: booking.bag,
-      leg: booking.leg,
-      ride: booking.ride,
-      letter,
-      cause,
-    })
+    has_cause(@trips, booking.miss(letter, cause))
+      and not made(@trips, booking.bag, booking.leg, letter)
   }
 
-  claim @is_no_later_than(booking.ride) and (old @misses).is_prefix_of(@misses)
+  claim @misses == old @misses + letters.map(letter => booking.miss(letter, cause))
   claim every letter in letters { missed(@misses, booking.bag, booking.leg, letter) }
 
-  Booking { bag, leg, ride } = booking
-  @misses.append(letters.map(letter => Miss { bag, leg, ride, letter, cause }))
+  @misses.append(letters.map(letter => booking.miss(letter, cause)))
 }
 
 // A bag is filled from loose letters for its first ride, and after that it keeps what it has.

@@ -100,6 +100,37 @@ spec fn Night.is_no_later_than(self, ride: Ride) -> Bool {
     and every miss in @misses { miss.ride.from.time <= ride.from.time }
 }
 
+spec fn comes_before(one: Booking, other: Booking) -> Bool {
+  one.ride.from.time <= other.ride.from.time and (one.bag != other.bag or one.leg != other.leg)
+}
+
+spec fn has_no_repeats(bookings: [Booking]) -> Bool {
+  every j in 0..bookings.size {
+    every i in 0..j {
+      bookings[i].bag != bookings[j].bag or bookings[i].leg != bookings[j].leg
+    }
+  }
+}
+
+// The night hasn't yet come to this booking.
+spec fn Night.is_before(self, booking: Booking) -> Bool {
+  @is_no_later_than(booking.ride)
+    and (every trip in @trips { trip.bag != booking.bag or trip.leg != booking.leg })
+    and every miss in @misses { miss.bag != booking.bag or miss.leg != booking.leg }
+}
+
+// The night is as it was, but for what became of this booking.
+spec fn Night.only_adds(self, was: Night, booking: Booking) -> Bool {
+  was.trips.is_prefix_of(@trips)
+    and was.misses.is_prefix_of(@misses)
+    and (every trip in @trips[was.trips.size..] {
+      trip.bag == booking.bag and trip.leg == booking.leg and trip.ride == booking.ride
+    })
+    and every miss in @misses[was.misses.size..] {
+      miss.bag == booking.bag and miss.leg == booking.leg and miss.ride == booking.ride
+    }
+}
+
 spec fn Night.accounts_for(self, booking: Booking, order: Bag) -> Bool {
   every letter in order.letters {
     made(@trips, booking.bag, booking.leg, letter)
@@ -114,13 +145,7 @@ proof fn keeps_causes(night: Night, trip: Trip) {
 
 proof fn absence_is_real(night: Night, booking: Booking, letter: Letter) {
   require night.is_no_later_than(booking.ride) and not night.is_ready(letter, booking)
-  claim has_cause(night.trips, Miss {
-    bag: booking.bag,
-    leg: booking.leg,
-    ride: booking.ride,
-    letter,
-    cause: :not_ready,
-  })
+  claim has_cause(night.trips, booking.miss(letter, :not_ready))
 
   trips = night.trips
   prove every i in 0..trips.size {
