@@ -1,7 +1,7 @@
 // One sitting: takes a line from the player, and returns the reply.
 import ./clock
 import ./lessons
-import ./night { Night }
+import ./night { Night, met_deadline }
 import ./orders { Refusal }
 import ./posters
 import ./postmaster { Level }
@@ -129,6 +129,12 @@ fn Game.look_at(self, word: Str) -> Text {
 }
 
 fn Game.run(self) -> Text {
+  // The player is congratulated exactly if the plan gets each of tonight's letters there in time.
+  claim if night.run(@tonight.network.offices, @plan) returns ran {
+    result.ends_with("Type \"next\" for another night.")
+      == every letter in @tonight.letters { met_deadline(ran.trips, letter) }
+  }
+
   letters = @tonight.letters
   outcome = @outcome()
   on_time = letters.count(letter => outcome.is_on_time(letter))

@@ -169,7 +169,7 @@ spec fn stays_together(trips: [Trip], i: Int) -> Bool {
 }
 
 // The trip leaves the letter at its address, and out of its bag.
-spec fn is_delivery(trip: Trip, letter: Letter) -> Bool {
+pub spec fn is_delivery(trip: Trip, letter: Letter) -> Bool {
   trip.letters.has(letter)
     and trip.ending is :opened | :handed_over
     and trip.ride.to.station == letter.to

@@ -1,6 +1,6 @@
 // Tells the player what happened in the night: each letter's journey, and what it missed.
 import ./clock { Minute }
-import ./night { Miss, Night, Place, Trip }
+import ./night { Miss, Night, Place, Trip, is_at, is_delivery, met_deadline }
 import ./posters
 import ./railway { Bag, Letter, Pass }
 
@@ -19,6 +19,11 @@ pub fn whereabouts(outcome: Night, plan: [Bag], letters: [Letter], time: Minute)
 }
 
 fn journey(outcome: Night, plan: [Bag], letter: Letter) -> Text {
+  // The journey is headed by this letter's own verdict.
+  claim result.starts_with(
+    "Letter {letter.number}, {posters.address(letter)}: {verdict(outcome, plan, letter)}"
+  )
+
   var entries = List<Entry>()
   for trip in outcome.trips {
     if trip.letters.has(letter) { entries.append(trip_entries(outcome, plan, trip, letter)) }
@@ -35,6 +40,25 @@ fn journey(outcome: Night, plan: [Bag], letter: Letter) -> Text {
 }
 
 fn verdict(outcome: Night, plan: [Bag], letter: Letter) -> Text {
+  // A letter is called on time exactly if it reached its address by its deadline.
+  claim (result == "on time") == met_deadline(outcome.trips, letter)
+
+  // If it got there later, the player is told by how much.
+  claim every trip in outcome.trips {
+    if is_delivery(trip, letter) and trip.ride.to.time > letter.due {
+      result == "LATE by {(trip.ride.to.time - letter.due).with_noun("minute", "minutes")}"
+    }
+  }
+
+  // If it never did, the player is told where the night left it.
+  claim if not any trip in outcome.trips { is_delivery(trip, letter) } {
+    every place: Place {
+      if is_at(outcome.trips, letter, clock.last_minute, place) {
+        result == "NOT DELIVERED, {describe(plan, place)}"
+      }
+    }
+  }
+
   match outcome.place_of(letter, clock.last_minute) {
     :delivered(_) if outcome.is_on_time(letter) => "on time"
     :delivered(time) => "LATE by {(time - letter.due).with_noun("minute", "minutes")}"
