@@ -1,89 +1,155 @@
-// Compares the night with a slow model, which moves real bags between hooks, trains and platforms,
-// minute by minute. The model calls none of the night's rules.
-import random
+// A slow model of the night, which moves real bags between hooks, trains and platforms, minute by
+// minute, and writes down what the player should be told. It calls none of the night's rules, and
+// none of the code that words a report.
 import ./night { Place }
 import ./railway { Bag, Letter, Pass, Ride, Service, Station, Train }
 
-const stations: List<Station> = [:ashby, :brook, :crewe]
-const dusk = 600
-const dawn = 800
-
 data Sack { bag: Size, leg: Size, letters: List<Letter> }
 
-data World {
+data Entry { letter: Letter, time: Int, is_missed_train: Bool, bag: Size, text: Text }
+
+pub type World {
+  offices: List<Station>,
+  services: List<Service>,
+  letters: List<Letter>,
+  plan: List<Bag>,
   loose: List<(Station, Letter)>,
   platforms: List<(Station, Sack)> = [],
   abandoned: List<(Station, Sack)> = [],
   hooks: Map<Station, Sack> = Map(),
   trains: List<Sack> = [],  // in the order that they were snatched
   delivered: List<(Int, Letter)> = [],
-  missed: List<(Letter, Size, Size)> = [],  // with the bag and the leg
+  pub readonly missed: List<(Letter, Size, Size)> = [],  // with the bag and the leg
+  diary: List<Entry> = [],
 }
 
-fn Sack.ride(self, plan: [Bag]) -> Ride { plan[@bag].rides[@leg] }
+pub fn World.new(offices: [Station], services: [Service], letters: [Letter], plan: [Bag]) -> World {
+  World { offices, services, letters, plan, loose: letters.map(letter => (letter.from, letter)) }
+}
 
-fn World.pass(edit self, offices: [Station], plan: [Bag], train: Train, pass: Pass) {
-  here = pass.station
-  due = @trains.find_where(sack => sack.ride(plan).train == train and sack.ride(plan).to == pass)
-  if due is some(position) {
-    sack = @trains.remove(position)
-    if sack.leg + 1 < plan[sack.bag].rides.size {
-      next = Sack { ..sack, leg: sack.leg + 1 }
-      if next.ride(plan).from.time - 10 < pass.time {
-        @strand(here, next)
-      } else {
-        @platforms.push((here, next))
-      }
-    } else if offices.has(here) or sack.letters.all(letter => letter.to == here) {
-      for letter in sack.letters {
-        if letter.to == here {
-          @delivered.push((pass.time, letter))
-        } else {
-          @loose.push((here, letter))
-        }
-      }
-    } else {
-      @abandoned.push((here, sack))
+// Call this for each minute in turn.
+pub fn World.tick(edit self, now: Int) {
+  for service in copy @services {
+    for pass in service.passes {
+      if pass.time == now { @pass(service.train, pass) }
     }
   }
 
-  if @hooks.get(here) is some(sack) and sack.ride(plan).train == train {
+  var absent = List<Sack>()
+  for bag in 0..@plan.size {
+    @fill(bag, now, edit absent)
+    @relay(bag, now)
+  }
+
+  for sack in absent {
+    @miss(sack, "at {hour(now)} the letter was {@whereabouts(sack.letters[0])}")
+  }
+}
+
+fn World.ride(self, sack: Sack) -> Ride { @plan[sack.bag].rides[sack.leg] }
+
+fn World.label(self, sack: Sack) -> Text { @plan[sack.bag].label }
+
+fn World.pass(edit self, train: Train, pass: Pass) {
+  here = pass.station
+  due = @trains.filter(sack => @ride(sack).train == train and @ride(sack).to == pass)
+  if due.first() is some(first) {
+    @trains.retain(sack => sack != first)
+    @land(first, pass)
+    for sack in due[1..] {
+      @write(sack, pass.time, "MISSED the drop at {here.title}: bag {@label(first)} had the net")
+    }
+  }
+
+  if @hooks.get(here) is some(sack) and @ride(sack).train == train {
     @trains.push(sack)
+    @write(sack, pass.time, "{here.title}, in bag {@label(sack)} on the {train.title}")
     _ = @hooks.swap_remove(here)
   }
 }
 
-fn World.strand(edit self, station: Station, sack: Sack) {
-  for letter in sack.letters { @missed.push((letter, sack.bag, sack.leg)) }
-  @abandoned.push((station, sack))
+fn World.land(edit self, sack: Sack, pass: Pass) {
+  here = pass.station
+  if sack.leg + 1 < @plan[sack.bag].rides.size {
+    @write(sack, pass.time, "{here.title}, relayed")
+    next = Sack { ..sack, leg: sack.leg + 1 }
+    due = @ride(next).from.time - 10
+    if due < pass.time {
+      @miss(next, "it was due on the hook at {hour(due)}, and landed at {hour(pass.time)}")
+      @abandoned.push((here, next))
+    } else {
+      @platforms.push((here, next))
+    }
+  } else if @offices.has(here) or sack.letters.all(letter => letter.to == here) {
+    for letter in sack.letters {
+      if letter.to == here {
+        @delivered.push((pass.time, letter))
+      } else {
+        @loose.push((here, letter))
+      }
+
+      fate = if letter.to == here { "delivered" } else { "sorted" }
+      @write(Sack { ..sack, letters: [letter] }, pass.time, "{here.title}, {fate}")
+    }
+  } else {
+    @write(sack, pass.time, "{here.title}, left sealed, as there's no sorting office")
+    @abandoned.push((here, sack))
+  }
 }
 
-fn World.hang(edit self, plan: [Bag], bag: Size, now: Int) {
-  first = plan[bag].rides[0].from
-  if first.time - 10 == now {
-    is_free = not @hooks.has(first.station)
-    var letters = List<Letter>()
-    for letter in plan[bag].letters {
-      if is_free and @loose.find((first.station, letter)) is some(position) {
-        letters.push(@loose.remove(position).1)
-      } else {
-        @missed.push((letter, bag, 0))
-      }
-    }
+// Makes up the bag if its first train is due. Each letter that isn't there is added to `absent`.
+fn World.fill(edit self, bag: Size, now: Int, edit absent: List<Sack>) {
+  first = @plan[bag].rides[0].from
+  if first.time - 10 != now { return }
 
-    if letters.size > 0 { @hooks[first.station] = Sack { bag, leg: 0, letters } }
+  var sack = Sack { bag, leg: 0, letters: [] }
+  for letter in @plan[bag].letters {
+    if @loose.has((first.station, letter)) {
+      sack.letters.push(letter)
+    } else {
+      absent.push(Sack { bag, leg: 0, letters: [letter] })
+    }
   }
 
+  if sack.letters.size > 0 and @try_hook(first.station, sack, now) {
+    @loose.retain(((_, letter)) => not sack.letters.has(letter))
+  }
+}
+
+fn World.relay(edit self, bag: Size, now: Int) {
   position = @platforms.find_where(((_, sack)) => {
-    sack.bag == bag and sack.ride(plan).from.time - 10 == now
+    sack.bag == bag and @ride(sack).from.time - 10 == now
   }) else return
 
   (station, sack) = @platforms.remove(position)
-  if @hooks.has(station) { @strand(station, sack) } else { @hooks[station] = sack }
+  if not @try_hook(station, sack, now) { @abandoned.push((station, sack)) }
+}
+
+fn World.try_hook(edit self, station: Station, sack: Sack, now: Int) -> Bool {
+  if @hooks.get(station) is some(rival) {
+    @miss(sack, "bag {@label(rival)} was on the hook at {hour(now)}")
+    return false
+  }
+
+  @hooks[station] = sack
+  true
+}
+
+fn World.write(edit self, sack: Sack, time: Int, text: Str, is_missed_train: Bool = false) {
+  for letter in sack.letters {
+    @diary.push(Entry { letter, time, is_missed_train, bag: sack.bag, text })
+  }
+}
+
+fn World.miss(edit self, sack: Sack, why: Str) {
+  for letter in sack.letters { @missed.push((letter, sack.bag, sack.leg)) }
+  Ride { train, from, .. } = @ride(sack)
+  what = "MISSED the {train.title} at {from.station.title} (bag {@label(sack)})"
+  @write(sack, from.time, "{what}:\n        {why}", is_missed_train: true)
 }
 
 // Searches everywhere, so that a lost or doubled letter would show.
-fn World.places(self, plan: [Bag], letter: Letter) -> List<Place> {
+pub fn World.places(self, letter: Letter) -> List<Place> {
   var places = List<Place>()
   for (station, each) in @loose {
     if each == letter { places.push(:loose(station)) }
@@ -102,78 +168,66 @@ fn World.places(self, plan: [Bag], letter: Letter) -> List<Place> {
   }
 
   for sack in @trains {
-    if sack.letters.has(letter) { places.push(:aboard(sack.bag, sack.ride(plan).train)) }
+    if sack.letters.has(letter) { places.push(:aboard(sack.bag, @ride(sack).train)) }
   }
 
   places
 }
 
-// The trains crowd three stations, so that ties and near misses are common.
-fn random_services(edit rng: random.Rng) -> List<Service> {
-  Train.all.map(train => {
-    start = dusk + 10 + 5 * rng.below(24)
-    pace = 5 + 5 * rng.below(3)
-    route = rng.sample(stations, 3)
-    Service {
-      train,
-      passes: List.filled_by(3, i => Pass { station: route[i], time: start + pace * i }),
-    }
-  })
+pub fn World.arrival(self, letter: Letter) -> Int? {
+  @delivered.first_where(each => each.1 == letter).map(each => each.0)
 }
 
-fn random_bag(edit rng: random.Rng, services: [Service], letters: [Letter]) -> Bag? {
-  var station = stations[rng.below(3)], rides = List<Ride>()
-  for _ in 0..rng.between(1, 5) {
-    service = services[rng.below(services.size)]
-    from = service.passes.find_where(pass => pass.station == station) else continue
-    if from == 2 { continue }
-    to = service.passes[rng.between(from + 1, 2)]
-    rides.push(Ride { train: service.train, from: service.passes[from], to })
-    station = to.station
-  }
-
-  if rides.is_empty() { return none }
-  Bag { label: "", letters: rng.sample(letters, rng.between(1, 4)), rides }
+pub fn World.is_on_time(self, letter: Letter) -> Bool {
+  @arrival(letter) is some(time) and time <= letter.due
 }
 
-fn compare_with_model(seed: Int) {
-  var rng = random.new(seed)
-  services = random_services(edit rng)
-  offices = rng.sample(stations, rng.below(4))
-  letters = List.filled_by(6, number => {
-    ends = rng.sample(stations, 2)
-    Letter { number, from: ends[0], to: ends[1], due: dusk + 5 * rng.below(40) }
-  })
+// Times count from noon.
+pub fn hour(time: Int) -> Text {
+  "{((time / 60 + 12) % 24).zero_pad(2)}:{(time % 60).zero_pad(2)}"
+}
 
-  var plan = List<Bag>()
-  for _ in 0..rng.between(2, 24) {
-    if random_bag(edit rng, services, letters) is some(bag) { plan.push(bag) }
-  }
-
-  actual = night.run(offices, plan)
-  var world = World { loose: letters.map(letter => (letter.from, letter)) }
-  for now in dusk..dawn {
-    for service in services {
-      for pass in service.passes {
-        if pass.time == now { world.pass(offices, plan, service.train, pass) }
-      }
-    }
-
-    for bag in 0..plan.size { world.hang(plan, bag, now) }
-    for letter in letters {
-      expect world.places(plan, letter) == [actual.place_of(letter, now)]
-    }
-  }
-
-  for letter in letters {
-    arrival = world.delivered.first_where(each => each.1 == letter).map(each => each.0)
-    expect actual.delivered_at(letter) == arrival
-    expect actual.is_on_time(letter) == (arrival is some(time) and time <= letter.due)
-    expect actual.misses_of(letter).map(miss => (miss.bag, miss.leg)).sorted()
-      == world.missed.filter(each => each.0 == letter).map(each => (each.1, each.2)).sorted()
+fn World.whereabouts(self, letter: Letter) -> Text {
+  [place] = @places(letter) else panic("a letter is in exactly one place")
+  match place {
+    :loose(station) => "waiting at {station.title}"
+    :sealed(bag, station) => "sealed in bag {@plan[bag].label} at {station.title}"
+    :on_hook(bag, station) => "in bag {@plan[bag].label} on the hook at {station.title}"
+    :aboard(bag, train) => "in bag {@plan[bag].label} on the {train.title}"
+    :delivered(time) => "delivered, at {hour(time)}"
   }
 }
 
-test "every letter is where the model has it, and nowhere else, in every minute" {
-  compare_with_model(each(0..1000))
+// What `at` should print, just after that minute's tick.
+pub fn World.snapshot(self, now: Int) -> Text {
+  var text = "At {hour(now)}"
+  for letter in @letters {
+    text.add("\n  Letter {letter.number} is {@whereabouts(letter)}")
+  }
+
+  text
+}
+
+// What `run` should print about the letters, once the last train has gone.
+pub fn World.journeys(self) -> Text {
+  entries = @diary.sorted_by(entry => (entry.time, entry.is_missed_train, entry.bag))
+  var lines = List<Text>()
+  for letter in @letters {
+    address = "{letter.from.title} to {letter.to.title} by {hour(letter.due)}"
+    lines.push("Letter {letter.number}, {address}: {@verdict(letter)}")
+    for entry in entries {
+      if entry.letter == letter { lines.push("  {hour(entry.time)} {entry.text}") }
+    }
+  }
+
+  lines.join("\n")
+}
+
+fn World.verdict(self, letter: Letter) -> Text {
+  time = @arrival(letter) else return "NOT DELIVERED, {@whereabouts(letter)}"
+  match time - letter.due {
+    late if late > 1 => "LATE by {late} minutes"
+    1 => "LATE by 1 minute"
+    else => "on time"
+  }
 }
