@@ -1,3 +1,6 @@
+import random
+import ./model { World }
+
 fn Game.said(edit self, line: Str) -> Text {
   :say(text) = @answer(line) else panic("the game answers this line")
   text
@@ -115,4 +118,52 @@ test "a station's board is in order of time" {
       22:45 Nomad   starts here  for Crewe
       22:55 Owl     from Crewe   for Derby
     """
+}
+
+// Orders one ride of tonight's, for one or two letters that may well be somewhere else.
+fn Game.order_at_random(edit self, edit rng: random.Rng) {
+  rides = @tonight.network.services.flat_map(service => service.rides())
+  letters = rng.sample(@tonight.letters, rng.between(1, 2))
+  bag = Bag { label: "", letters, rides: [rides[rng.below(rides.size)]] }
+  _ = @said("bag {orders.format_bag(bag)}")
+}
+
+test "run and at say what the model does, when the postmaster's plan is meddled with" {
+  var game = Game.new(each(1..=30)), rng = random.new(game.number * 10 + each(0..10))
+  for bag in copy game.tonight.solution {
+    if rng.chance(0.1) { game.order_at_random(edit rng) }
+    _ = game.said("bag {orders.format_bag(bag)}")
+  }
+
+  // A plan with a bag scrapped has labels that aren't its positions.
+  if rng.chance(0.5) {
+    _ = game.said("scrap {game.plan[rng.below(game.plan.size)].label}")
+  }
+
+  network = copy game.tonight.network
+  letters = copy game.tonight.letters
+  var world = World.new(network.offices, network.services, letters, game.plan)
+  for now in 0..24 * 60 {
+    world.tick(now)
+    if rng.chance(0.02) {
+      expect game.said("at {model.hour(now)}") == world.snapshot(now)
+    }
+  }
+
+  (journeys, some(verdict)) = game.said("run").cut_text("\n\n") else panic("a run has a verdict")
+  expect journeys == world.journeys()
+  on_time = letters.count(letter => world.is_on_time(letter))
+  if on_time == letters.size {
+    expect verdict.starts_with("Every letter is on time! You used {game.plan.size} bag")
+  } else {
+    expect verdict == "On time: {on_time} of {letters.size}. Change the plan, and run it again."
+  }
+}
+
+test "a late letter isn't counted as on time" {
+  var game = Game.new(5)
+  for line in ["bag 1 a l d", "bag 1 d o b"] { _ = game.said(line) }
+  said = game.said("run")
+  expect said.starts_with("Letter 1, Ashby to Brook by 23:00: LATE by 30 minutes\n")
+  expect said.ends_with("On time: 0 of 4. Change the plan, and run it again.")
 }
