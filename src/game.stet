@@ -20,6 +20,8 @@ pub type Game {
   bags_made: Size = 0,       // Labels aren't used again after a bag is scrapped.
   hinted_bag: Size? = none,  // The position in the solution that the last hint was about.
 }
+  // Whatever the player types, the plan has only tonight's letters and tonight's trains.
+  claim every bag in @plan { bag.belongs_to(@tonight.network, @tonight.letters) }
 
 table Command | usage: Str                            | purpose: Str {
   bag         | "bag 1 2 from Ashby by Lark to Crewe" | "make up a bag, or just: bag 1 2 a l c"

@@ -14,6 +14,8 @@ pub fn split_words(line: Str) -> List<Text> {
 }
 
 pub fn parse_bag(network: Network, post: [Letter], label: Str, words: [Text]) -> Bag {
+  claim if succeeds { result.belongs_to(network, post) }
+
   terms = words.filter(word => not fillers.has(word))
   letter_count = terms.find_where(word => word.to_int() is none) else terms.size
   route = terms[letter_count..]

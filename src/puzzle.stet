@@ -25,6 +25,14 @@ pub fn Puzzle.checked(
 
 // The plan uses only tonight's letters and trains, and it delivers every letter on time.
 fn solves(network: Network, letters: [Letter], plan: [Bag]) -> Bool {
+  claim if result {
+    every bag in plan { bag.belongs_to(network, letters) }
+  }
+
+  claim if result and night.run(network.offices, plan) returns ran {
+    every letter in letters { night.met_deadline(ran.trips, letter) }
+  }
+
   plan.all(bag => bag.letters.all(letter => letters.has(letter)))
     and plan.all(bag => bag.rides.all(ride => network.offers(ride)))
     and night.run(network.offices, plan).is_won(letters)

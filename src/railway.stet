@@ -59,12 +59,33 @@ pub type NoRide =
   | wrong_order(Train, Station, Station)
 
 pub fn Network.ride(self, train: Train, from: Station, to: Station) -> Ride {
+  claim if succeeds {
+    result.train == train
+      and result.from.station == from
+      and result.to.station == to
+      and @runs(result)
+  }
+
   service = @services.first_where(each => each.train == train) else fail NoRide.not_running(train)
   start = service.pass_at(from) else fail NoRide.not_passing(train, from)
   end = service.pass_at(to) else fail NoRide.not_passing(train, to)
   if start.time >= end.time { fail NoRide.wrong_order(train, from, to) }
 
   Ride { train, from: start, to: end }
+}
+
+// The timetable has this train passing both stations at those times.
+pub spec fn Network.runs(self, ride: Ride) -> Bool {
+  any each in @services {
+    each.train == ride.train
+      and (any pass in each.passes { pass == ride.from })
+      and any pass in each.passes { pass == ride.to }
+  }
+}
+
+// The bag has only letters from this post, and takes only rides from this timetable.
+pub spec fn Bag.belongs_to(self, network: Network, post: [Letter]) -> Bool {
+  (every letter in @letters { post.has(letter) }) and every ride in @rides { network.runs(ride) }
 }
 
 pub fn Network.offers(self, ride: Ride) -> Bool {
