@@ -1,5 +1,6 @@
 import random
 import ./model { World }
+import ./player
 
 fn Game.said(edit self, line: Str) -> Text {
   :say(text) = @answer(line) else panic("the game answers this line")
@@ -166,4 +167,10 @@ test "a late letter isn't counted as on time" {
   said = game.said("run")
   expect said.starts_with("Letter 1, Ashby to Brook by 23:00: LATE by 30 minutes\n")
   expect said.ends_with("On time: 0 of 4. Change the plan, and run it again.")
+}
+
+test "each of the first invented nights needs a wrong way and a shared bag" {
+  set_time_limit(120s)
+  tonight = Game.new(each(lessons.count + 1..=500)).tonight
+  expect not player.can_win(tonight, each(:never_sets_off_away, :never_shares_a_bag))
 }

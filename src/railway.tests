@@ -30,3 +30,9 @@ test "every station and train has an initial of its own" {
 }
 
 expect [0, 25, 26, 27, 701, 702].map(n => bag_label(n)) == ["A", "Z", "AA", "AB", "ZZ", "AAA"]
+
+test "distance counts steps along rows and columns" {
+  network = sample.network()
+  expect [Station.ashby, :brook, :crewe, :derby].map(to => network.distance(:crewe, to))
+    == [2, 1, 0, 2]
+}

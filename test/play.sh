@@ -17,3 +17,6 @@ test "$(grep -c 'MISSED the Lark' out)" = 99999
 # Inventing a night is a search, which has to end every time.
 yes next | head -n 2000 | "$PROGRAM" > out
 test "$(grep -c '^NIGHT' out)" = 2001
+
+# A player comes back to a night by its number, so its map, trains and letters mustn't change.
+test "$(grep '^  ' out | cksum)" = '895592182 2118574'
