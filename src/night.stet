@@ -188,6 +188,9 @@ pub fn run(offices: [Station], plan: [Bag]) -> Night {
   claim every trip in result.trips { follows_plan(trip, plan) }
   claim result.offices == offices
 
+  // Only a ride that the plan has for a letter can be missed.
+  claim every miss in result.misses { miss.bag < plan.size and was_ordered(miss, plan[miss.bag]) }
+
   // Each ride that the plan has for a letter is either made or recorded as a miss.
   claim every bag, order in plan {
     every leg in 0..order.rides.size {
@@ -201,6 +204,10 @@ pub fn run(offices: [Station], plan: [Bag]) -> Night {
   bookings = in_hanging_order(plan)
   for done, booking in bookings {
     invariant every trip in night.trips { follows_plan(trip, plan) }
+    invariant every miss in night.misses {
+      miss.bag < plan.size and was_ordered(miss, plan[miss.bag])
+    }
+
     invariant every later in bookings[done..] { night.is_before(later) }
     invariant every past in bookings[..done] { night.accounts_for(past, plan[past.bag]) }
 
@@ -220,6 +227,10 @@ spec fn missed(misses: [Miss], bag: Int, leg: Int, letter: Letter) -> Bool {
   any miss in misses {
     miss.bag == bag and miss.leg == leg and miss.letter == letter
   }
+}
+
+spec fn was_ordered(miss: Miss, order: Bag) -> Bool {
+  order.rides.get(miss.leg) == miss.ride and order.letters.has(miss.letter)
 }
 
 spec fn follows_plan(trip: Trip, plan: [Bag]) -> Bool {
@@ -277,6 +288,7 @@ fn Night.hang(edit self, booking: Booking, order: Bag) {
   proved require @is_before(booking)
   claim @only_adds(old self, booking)
   claim @accounts_for(booking, order)
+  claim every miss in @misses[(old @misses).size..] { order.letters.has(miss.letter) }
 
   Booking { bag, leg, ride } = booking
   letters = order.letters.filter(letter => @is_ready(letter, booking))
@@ -425,6 +437,7 @@ spec fn is_untouched(trips: [Trip], letter: Letter, first: Int, last: Int) -> Bo
 // Returns the connections that a letter missed. Once it has fallen out of a bag's plan, that bag's
 // later rides are left out, since they'd only repeat the news.
 pub fn Night.misses_of(self, letter: Letter) -> List<Miss> {
+  // These are all of the letter's misses of rides that it was due on, and no others.
   claim every miss: Miss {
     result.has(miss)
       == (@misses.has(miss)
