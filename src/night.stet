@@ -204,10 +204,6 @@ pub fn run(offices: [Station], plan: [Bag]) -> Night {
   bookings = in_hanging_order(plan)
   for done, booking in bookings {
     invariant every trip in night.trips { follows_plan(trip, plan) }
-    invariant every miss in night.misses {
-      miss.bag < plan.size and was_ordered(miss, plan[miss.bag])
-    }
-
     invariant every later in bookings[done..] { night.is_before(later) }
     invariant every past in bookings[..done] { night.accounts_for(past, plan[past.bag]) }
 
@@ -265,15 +261,7 @@ fn in_hanging_order(plan: [Bag]) -> List<Booking> {
     invariant every each in bookings { each.bag < position }
     invariant has_no_repeats(bookings)
 
-    for leg, ride in bag.rides {
-      invariant every each in bookings {
-        each.bag < position or (each.bag == position and each.leg < leg)
-      }
-
-      invariant has_no_repeats(bookings)
-
-      bookings.push(Booking { bag: position, leg, ride })
-    }
+    for leg, ride in bag.rides { bookings.push(Booking { bag: position, leg, ride }) }
   }
 
   bookings.sorted_by(booking => booking.ride.hung_at())

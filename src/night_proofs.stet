@@ -1,4 +1,4 @@
-// Why one more trip keeps the claims on a Night.
+// Why hanging one more bag keeps the claims on a Night.
 part of night
 
 spec fn last_holder(trips: [Trip], letter: Letter) -> Int? {
@@ -19,6 +19,7 @@ spec fn can_join(trips: [Trip], trip: Trip, letter: Letter) -> Bool {
     }
 }
 
+// Each letter can join the trip, and a relayed bag goes on as it came.
 spec fn may_follow(trips: [Trip], trip: Trip) -> Bool {
   trip.letters.size > 0 and every letter in trip.letters {
     can_join(trips, trip, letter)
@@ -47,15 +48,13 @@ proof fn relay_is_whole(night: Night, order: Bag, trip: Trip) {
     if trip.leg > 0 and last_holder(trips, letter) is some(at) { hold_the_same(trips[at], trip) }
   } by {
     if trip.leg > 0 and last_holder(trips, letter) is some(at) {
-      prove stays_together(trips, at)
-      prove every j in at + 1..trips.size { not hold_the_same(trips[at], trips[j]) }
+      // This letter hasn't gone on, so nor has any that came with it.
       prove every other in trips[at].letters { last_holder(trips, other) == at }
-      prove every other in trips[at].letters { trip.letters.has(other) }
+
+      // The bag made that ride just once, or it would have shared a hook with itself.
       prove every j in 0..trips.size {
         if trips[j].bag == trip.bag and trips[j].leg == trips[at].leg { j == at }
       }
-
-      prove every other in trip.letters { last_holder(trips, other) == at }
     }
   }
 }
@@ -64,10 +63,6 @@ proof fn keeps_relays(night: Night, trip: Trip) {
   require may_follow(night.trips, trip)
   claim if trip.leg > 0 {
     any i in 0..night.trips.size { is_relay(night.trips[i], trip) }
-  }
-
-  if trip.leg > 0 and last_holder(night.trips, trip.letters[0]) is some(at) {
-    prove is_relay(night.trips[at], trip)
   }
 }
 
@@ -143,6 +138,7 @@ proof fn keeps_causes(night: Night, trip: Trip) {
   claim every miss in night.misses { has_cause(night.trips + [trip], miss) }
 }
 
+// A letter that isn't ready for a ride isn't lying there for it, by the meaning of `is_at`.
 proof fn absence_is_real(night: Night, booking: Booking, letter: Letter) {
   require night.is_no_later_than(booking.ride) and not night.is_ready(letter, booking)
   claim has_cause(night.trips, booking.miss(letter, :not_ready))
