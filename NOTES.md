@@ -23,8 +23,9 @@ SPEC.md is a brief, so these were decided here. The owner may want them otherwis
 - If two bags on a train are meant for the same net, the first to be snatched is dropped. The other stays aboard for the rest of the night.
 - A new bag leaves without any letter that isn't there, and isn't hung if it would be empty. If it can't get its first hook, its letters stay free for another bag.
 - A bag that misses a later train stays sealed where it is, even at a sorting office. Only its first miss is reported.
-- A bag that changes trains isn't opened or delivered at that station.
+- A bag that changes trains isn't opened or delivered at that station. So a letter may pass its address in a sealed bag, and come back.
+- A letter that has been delivered, even by a sorting office, can't be bagged again.
 - A night is won if every letter is on time, even if some spare bag missed its train. The count of bags is just for pride.
-- The same number always gives the same night. Among routes of up to three rides, an invented night can't be won without a shared bag, or without a letter setting off away from its address.
+- The same number always gives the same night. Among routes of up to three rides, an invented night can't be won without a shared bag, or without a letter setting off away from its address. That includes routes that double back. A letter sets off away if its first ride leaves it more steps from its address, along the map's rows and columns.
 - Nothing is saved, and going to a night empties the plan.
 - Times run from noon to noon, so `at 09:00` is the morning after.

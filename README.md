@@ -48,14 +48,27 @@ The report has each letter's journey, and shows why this plan isn't the answer:
 Then `scrap B` takes a bag out of the plan, `at 22:55` shows where each letter would be, `board Brook` lists a station's trains, and `hint` asks the postmaster. `help` has all the commands.
 
 ## How sure it is
-**Proved,** of the rides that bags make under any plan (src/night.stet):
+**Proved,** for any plan (src/night.stet):
 - A hook holds one bag at a time, and a train drops at most one bag at a station.
-- No bag leaves a station before it has arrived there.
-- A letter is never in two bags at once. It sets off from where it was posted, and each later ride starts where the last one ended.
-- A letter changes bags only at a sorting office.
+- No bag leaves a station before it has arrived there, and it leaves with just the letters that it brought.
+- In every minute, a letter is in exactly one place, and that's the place that the night gives to `at` and `run`. It sets off from where it was posted, and each later ride starts where the last one ended.
+- A letter changes bags only at a sorting office, at the end of its bag's last ride. Any other station accepts a bag exactly if all of its letters are for that station. A delivered letter never travels again.
 - No bag takes a ride, or holds a letter, that the plan didn't give it.
-- A night counts as won only if every letter was dropped at its address by its deadline.
+- A letter either makes each ride that the plan has for it, or misses it, and never both. It misses one only if it wasn't there to be hung, or the hook was taken. A bag is carried past its drop only if another was dropped there.
+- A letter's list of missed trains has every one that it was due on and didn't make, and no others.
 
-**Checked on every call:** before a night is shown, the postmaster's own plan is run on its timetable, and has to win. It's proved that no night can skip that check. That the search for a new night always ends is only tested, on 2,000 nights.
+**Proved,** of the game (src/game.stet and src/report.stet):
+- Whatever you type, your plan has only tonight's letters, and rides from tonight's timetable.
+- A letter's verdict reads "on time" exactly if it was delivered by its deadline. Otherwise it says how late the letter was, or where it ended up.
+- `run` ends by offering the next night exactly if every letter was on time.
 
-**Only tested:** that a bag does go whenever the rules let it, the one place that's reported for each letter, and the list of missed connections. Those are compared with a separate model, minute by minute, on 1,000 random plans. Reading commands, the printed text and the hints are tested by examples.
+The proofs stop there, and don't rule out a panic. The rest of the text, including the wording of a place or a time, is only tested.
+
+**Checked on every call:**
+- Before a night is shown, the postmaster's own plan is run on its timetable, and has to win. It's proved that no night can skip that check, and that a plan which passes it delivers every letter on time, by that night's trains.
+- Before an invented night is shown, a search has to find that it can't be won without a shared bag, or without a letter setting off away from its address. That covers routes of up to three rides, so a longer one may get round it. The search isn't proved. It's tested against a separate player who tries every way, on nights 6 to 500 and on random ones.
+
+**Only tested:**
+- What `run` and `at` print, which of two bags gets a hook in a tie, and which gets a net. Those are compared with a separate minute-by-minute model, on 2,000 random plans and on 300 that are typed into the game.
+- That the search for a new night ends, and that a number keeps its night, on the first 2,000 nights.
+- That an order is read as it was meant, the other commands, the map, the timetable and the hints, by examples.
