@@ -36,3 +36,12 @@ test "a refusal names what's wrong" {
   expect refusal("1 a l d") == "The Lark doesn't pass Derby."
   expect refusal("1 c l a") == "The Lark doesn't run from Crewe to Ashby."
 }
+
+test "an order that names its drop first isn't taken for the opposite journey" {
+  expect refusal("1 to Crewe by Owl from Brook") == shape
+  expect refusal("1 to Crewe by Lark from Ashby") == shape
+}
+
+test "letters 1 to 3 aren't taken for 1 and 3" {
+  expect refusal("1 to 3 from Ashby by Lark to Crewe") == shape
+}
