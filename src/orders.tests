@@ -45,3 +45,35 @@ test "an order that names its drop first isn't taken for the opposite journey" {
 test "letters 1 to 3 aren't taken for 1 and 3" {
   expect refusal("1 to 3 from Ashby by Lark to Crewe") == shape
 }
+
+// Says whether the small word is true of the bag, when it stands just before that term.
+fn is_true_of(bag: Bag, small_word: Str, term: Str) -> Bool {
+  station = Station.from_name(term)
+  match small_word {
+    "from" if station is not none => bag.rides.any(ride => ride.from.station == station)
+    "to" if station is not none => bag.rides.any(ride => ride.to.station == station)
+    "to" => term.to_int() is none  // Before a number, it would make a range.
+    else => true
+  }
+}
+
+test "wherever small words are put, an order is accepted exactly if they're true of its bag" {
+  plain = each("1 ashby lark crewe", "1 3 ashby lark crewe owl derby")
+  bag = parse(plain)
+  terms = split_words(plain)
+  added = [(each(0..=terms.size), each(fillers)), (each(0..=terms.size), each(fillers))]
+
+  var line = "", is_true = true
+  for gap in 0..=terms.size {
+    term = terms.get(gap) else ""
+    for (at, small_word) in added {
+      if at != gap { continue }
+      line.add("{small_word} ")
+      is_true = is_true and is_true_of(bag, small_word, term)
+    }
+
+    line.add("{term} ")
+  }
+
+  if is_true { expect parse(line) == bag } else { expect refusal(line) == shape }
+}
