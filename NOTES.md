@@ -19,6 +19,7 @@ SPEC.md is a brief, so these were decided here. The owner may want them otherwis
 - Every letter is at its station before the first train. One that arrives in the minute of its deadline is on time.
 - A bag that lands exactly 10 minutes before its next train makes it, and a hook is free again in the minute when its bag is snatched.
 - A plan may have clashes and missed connections, which only show when it's run. An order is refused only if it can't be read, or names a letter or a ride that tonight doesn't have.
+- An order gives its letters one by one, and then its stations in the order of travel. So `1 to 3` can't be read, and nor can `to Crewe by Lark from Ashby`.
 - If two bags want a hook, the one that's due on it first gets it. In a tie, it's the one that was ordered first.
 - If two bags on a train are meant for the same net, the first to be snatched is dropped. The other stays aboard for the rest of the night.
 - A new bag leaves without any letter that isn't there, and isn't hung if it would be empty. If it can't get its first hook, its letters stay free for another bag.

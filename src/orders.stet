@@ -16,10 +16,11 @@ pub fn split_words(line: Str) -> List<Text> {
 pub fn parse_bag(network: Network, post: [Letter], label: Str, words: [Text]) -> Bag {
   claim if succeeds { result.belongs_to(network, post) }
 
-  terms = words.filter(word => not fillers.has(word))
+  terms = words.filter(word => is_term(word))
   letter_count = terms.find_where(word => word.to_int() is none) else terms.size
   route = terms[letter_count..]
   if letter_count == 0 or route.size < 3 or route.size % 2 == 0 { fail Refusal { message: shape } }
+  if not small_words_agree(words) { fail Refusal { message: shape } }
 
   var letters = List<Letter>()
   for word in terms[..letter_count] {
@@ -38,6 +39,19 @@ pub fn parse_bag(network: Network, post: [Letter], label: Str, words: [Text]) ->
 
   Bag { label, letters: letters.sorted_by(letter => letter.number), rides }
 }
+
+// An order is read by position, so its small words mustn't say otherwise, as they do in "1 to 3"
+// and in "to Crewe by Lark from Ashby".
+fn small_words_agree(words: [Text]) -> Bool {
+  start = words.find_where(word => is_term(word) and word.to_int() is none)
+    else panic("an order has a first station")
+  drop = words.find_last_where(word => is_term(word)) else panic("an order has a drop")
+  last_train =
+    words[..drop].find_last_where(word => is_term(word)) else panic("an order has a train")
+  not words[..start].has("to") and not words[last_train..drop].has("from")
+}
+
+fn is_term(word: Str) -> Bool { not fillers.has(word) }
 
 pub fn parse_station(network: Network, word: Str) -> Station {
   site = network.sites.first_where(each => is_short_for(word, each.station.title))

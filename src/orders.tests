@@ -32,6 +32,7 @@ test "a refusal names what's wrong" {
   expect refusal("1 goole l c") == "There's no station called \"goole\" on tonight's map."
   expect refusal("1 * l c") == "There's no station called \"*\" on tonight's map."
   expect refusal("1 a larks c") == "There's no train called \"larks\"."
+  expect refusal("1 a 2 3") == "There's no train called \"2\"."
   expect refusal("1 a swift c") == "The Swift isn't running tonight."
   expect refusal("1 a l d") == "The Lark doesn't pass Derby."
   expect refusal("1 c l a") == "The Lark doesn't run from Crewe to Ashby."
