@@ -54,7 +54,7 @@ Then `scrap B` takes a bag out of the plan, `at 22:55` shows where each letter w
 - In every minute, a letter is in exactly one place, and that's the place that the night gives to `at` and `run`. It sets off from where it was posted, and each later ride starts where the last one ended.
 - A letter changes bags only at a sorting office, at the end of its bag's last ride. Any other station accepts a bag exactly if all of its letters are for that station. A delivered letter never travels again.
 - No bag takes a ride, or holds a letter, that the plan didn't give it.
-- A letter either makes each ride that the plan has for it, or misses it, and never both. It misses one only if it wasn't there to be hung, or the hook was taken. A bag is carried past its drop only if another was dropped there.
+- A letter either makes each ride that the plan has for it, or misses it, and never both. It misses one only if it wasn't there to be hung, or another bag had the hook. A bag is carried past its drop only if another was dropped there.
 - A letter's list of missed trains has every one that it was due on and didn't make, and no others.
 
 **Proved,** of the game (src/game.stet and src/report.stet):

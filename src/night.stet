@@ -107,6 +107,7 @@ spec fn has_cause(trips: [Trip], miss: Miss) -> Bool {
   match miss.cause {
     :hook_taken(rival) => any trip in trips {
       trip.bag == rival
+        and rival != miss.bag
         and trip.ride.from.station == station
         and trip.ride.from.time - hook_minutes <= due < trip.ride.from.time
     }
@@ -288,6 +289,7 @@ fn Night.hang(edit self, booking: Booking, order: Bag) {
   @record_misses(booking, absent, :not_ready)
   if letters.is_empty() { return }
   if @trips.first_where(trip => trip.ride.shares_hook_with(ride)) is some(rival) {
+    proof is_not_its_own_rival(self, booking, order, letters[0])
     @record_misses(booking, letters, :hook_taken(rival.bag))
     return
   }

@@ -156,3 +156,51 @@ proof fn absence_is_real(night: Night, booking: Booking, letter: Letter) {
     }
   }
 }
+
+// A bag made each of its earlier rides before it set off on this trip.
+proof fn came_by(night: Night, j: Int, leg: Int) {
+  require 0 <= j < night.trips.size and 0 <= leg < night.trips[j].leg
+  claim any trip in night.trips {
+    trip.bag == night.trips[j].bag
+      and trip.leg == leg
+      and trip.ride.to.time <= night.trips[j].ride.from.time
+  }
+
+  decreases j
+
+  trips = night.trips
+  prove every i in 0..j {
+    if leg < trips[i].leg {
+      any trip in trips {
+        trip.bag == trips[i].bag
+          and trip.leg == leg
+          and trip.ride.to.time <= trips[i].ride.from.time
+      }
+    }
+  } by {
+    if leg < trips[i].leg { came_by(night, i, leg) }
+  }
+}
+
+// A bag that's ready for a ride has finished its earlier ones, and hasn't begun its later ones.
+proof fn is_not_its_own_rival(night: Night, booking: Booking, order: Bag, letter: Letter) {
+  require every trip in night.trips {
+    if trip.bag == booking.bag { follows_order(trip, order) }
+  }
+
+  require every trip in night.trips { trip.bag != booking.bag or trip.leg != booking.leg }
+  require night.is_ready(letter, booking)
+  claim every trip in night.trips {
+    if trip.bag == booking.bag { not trip.ride.shares_hook_with(booking.ride) }
+  }
+
+  trips = night.trips
+  prove every j in 0..trips.size {
+    if trips[j].bag == booking.bag { trips[j].ride.to.time <= booking.ride.hung_at() }
+  } by {
+    if booking.leg < trips[j].leg { came_by(night, j, booking.leg) }
+    if last_holder(trips, letter) is some(at) and trips[j].leg < trips[at].leg {
+      came_by(night, at, trips[j].leg)
+    }
+  }
+}
