@@ -11,8 +11,8 @@ pub fn overview(tonight: Puzzle) -> Text {
 }
 
 fn map(network: Network) -> Text {
-  last_column = network.sites.map(site => site.column).max() else return ""
-  last_row = network.sites.map(site => site.row).max() else return ""
+  last_column = network.sites.map(site => site.column).max() else panic("a network has stations")
+  last_row = network.sites.map(site => site.row).max() else panic("a network has stations")
   var lines = List<Text>()
   for row in 0..=Int(last_row) {
     var stations = "  ", below = "  "
