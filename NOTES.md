@@ -6,6 +6,7 @@ SPEC.md is a brief, so these were decided here. The owner may want them otherwis
 - **How is a letter delivered where bags can't be reopened?** The bag is handed over whole, and only if every letter in it is for that station.
 - **Can letters be bundled outside a sorting office?** Yes, once, at the station where they were posted.
 - **How many bags can a train carry?** Any number, but it snatches one and drops one at most at each station. A dropped bag lands in a net, and doesn't need the hook.
+- **Should every invented night need a wrong way, however long the route?** Only routes of up to three rides are ruled out. With longer ones, 44 of the first 20,000 nights can be won with no letter setting off away, starting with 1016, 1211 and 1381. Lifting the limit in `can_win_the_right_way` would replace those nights with others, so it was left, since a number should keep its night. None of the 20,000 can be won without a shared bag.
 
 ## Rules that must always hold
 1. A hook holds one bag at a time, and a train drops one bag at a time.

@@ -51,7 +51,7 @@ Then `scrap B` takes a bag out of the plan, `at 22:55` shows where each letter w
 **Proved,** for any plan (src/night.stet):
 - A hook holds one bag at a time, and a train drops at most one bag at a station.
 - No bag leaves a station before it has arrived there, and it leaves with just the letters that it brought.
-- In every minute, a letter is in exactly one place, and that's the place that the night gives to `at` and `run`. It sets off from where it was posted, and each later ride starts where the last one ended.
+- In every minute, a letter is in exactly one place. It sets off from where it was posted, and each later ride starts where the last one ended.
 - A letter changes bags only at a sorting office, at the end of its bag's last ride. Any other station accepts a bag exactly if all of its letters are for that station. A delivered letter never travels again.
 - No bag takes a ride, or holds a letter, that the plan didn't give it.
 - A letter either makes each ride that the plan has for it, or misses it, and never both. It misses one only if it wasn't there to be hung, or another bag had the hook. A bag is carried past its drop only if another was dropped there.
@@ -62,13 +62,14 @@ Then `scrap B` takes a bag out of the plan, `at 22:55` shows where each letter w
 - A letter's verdict reads "on time" exactly if it was delivered by its deadline. Otherwise it says how late the letter was, or where it ended up.
 - `run` ends by offering the next night exactly if every letter was on time.
 
-The proofs stop there, and don't rule out a panic. The rest of the text, including the wording of a place or a time, is only tested.
+The proofs stop there, and don't rule out a panic. They cover how a letter's place, missed trains and verdict are worked out. That `at` and `run` print those for every letter, and for your plan, is only tested. So is the rest of the text, including the wording of a place or a time, and the count of letters on time.
 
 **Checked on every call:**
 - Before a night is shown, the postmaster's own plan is run on its timetable, and has to win. It's proved that no night can skip that check, and that a plan which passes it delivers every letter on time, by that night's trains.
-- Before an invented night is shown, a search has to find that it can't be won without a shared bag, or without a letter setting off away from its address. That covers routes of up to three rides, so a longer one may get round it. The search isn't proved. It's tested against a separate player who tries every way, on nights 6 to 500 and on random ones.
+- Before an invented night is shown, a search has to find that it can't be won without a shared bag, or without a letter setting off away from its address. That covers routes of up to three rides, and on about one night in 450, longer ones avoid the wrong way. The search isn't proved. It's tested against a separate player who tries every way, on nights 6 to 500 and on random ones.
 
 **Only tested:**
 - What `run` and `at` print, which of two bags gets a hook in a tie, and which gets a net. Those are compared with a separate minute-by-minute model, on 2,000 random plans and on 300 that are typed into the game.
 - That the search for a new night ends, and that a number keeps its night, on the first 2,000 nights.
-- That an order is read as it was meant, the other commands, the map, the timetable and the hints, by examples.
+- That an order is refused if its "to" or "from" goes against how it would be read, with any two small words put anywhere in two orders.
+- That an order is otherwise read as it was meant, the other commands, the map, the timetable and the hints, by examples.
