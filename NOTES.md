@@ -1,12 +1,7 @@
 # Notes
 
 ## Open questions about the spec
-SPEC.md is a brief, so these were decided here. The owner may want them otherwise.
-- **How long does a bag occupy a hook?** Ten minutes, ending as its train passes. Each station has one hook. With no such time, "one bag at a time" would hardly ever matter.
-- **How is a letter delivered where bags can't be reopened?** The bag is handed over whole, and only if every letter in it is for that station.
-- **Can letters be bundled outside a sorting office?** Yes, once, at the station where they were posted.
-- **How many bags can a train carry?** Any number, but it snatches one and drops one at most at each station. A dropped bag lands in a net, and doesn't need the hook.
-- **Should every invented night need a wrong way, however long the route?** Only routes of up to three rides are ruled out. With longer ones, 44 of the first 20,000 nights can be won with no letter setting off away, starting with 1016, 1211 and 1381. Lifting the limit in `can_win_the_right_way` would replace those nights with others, so it was left, since a number should keep its night. None of the 20,000 can be won without a shared bag.
+None.
 
 ## Rules that must always hold
 1. A hook holds one bag at a time, and a train drops one bag at a time.
@@ -15,8 +10,13 @@ SPEC.md is a brief, so these were decided here. The owner may want them otherwis
 4. A letter changes bags only at a sorting office.
 5. Every night that I'm given can be won: all of its letters can be delivered on time.
 6. I'm told that I've won only if every letter reached its address by its deadline, and I'm told of every connection that was missed.
+7. From any plan, typing what the postmaster would say, again and again, wins the night.
+8. I'm told that my plan can still win only if it can, and to scrap bags only if it has no finish.
+9. No winning plan has fewer bags than the postmaster's count.
 
 ## Other rules
+- Each station has one hook, and a bag occupies it for ten minutes, ending as its train passes. A dropped bag lands in a net, and doesn't need the hook.
+- Outside a sorting office, letters can be bundled once, at the station where they were posted.
 - Every letter is at its station before the first train. One that arrives in the minute of its deadline is on time.
 - A bag that lands exactly 10 minutes before its next train makes it, and a hook is free again in the minute when its bag is snatched.
 - A plan may have clashes and missed connections, which only show when it's run. An order is refused only if it can't be read, or names a letter or a ride that tonight doesn't have.
@@ -28,6 +28,22 @@ SPEC.md is a brief, so these were decided here. The owner may want them otherwis
 - A bag that changes trains isn't opened or delivered at that station. So a letter may pass its address in a sealed bag, and come back.
 - A letter that has been delivered, even by a sorting office, can't be bagged again.
 - A night is won if every letter is on time, even if some spare bag missed its train. The count of bags is just for pride.
-- The same number always gives the same night. Among routes of up to three rides, an invented night can't be won without a shared bag, or without a letter setting off away from its address. That includes routes that double back. A letter sets off away if its first ride leaves it more steps from its address, along the map's rows and columns.
+- The same number always gives the same night. Among routes of up to three rides, an invented night can't be won without a shared bag, or without a letter setting off away from its address. That includes routes that double back. Longer routes may avoid the wrong way, as on night 1016. A letter sets off away if its first ride leaves it more steps from its address, along the map's rows and columns.
 - Nothing is saved, and going to a night empties the plan.
 - Times run from noon to noon, so `at 09:00` is the morning after.
+
+### The postmaster's help
+- A *finish* of my plan is made only by adding bags, and adding letters to my bags. It wins with no missed connection. Its routes may be of any length, double back, or change trains sealed at a sorting office. A *best* finish has the fewest bags.
+- `check` changes nothing. It says that my plan needs no help if it wins, even with a miss. Otherwise it counts the bags of a best finish, or if there's none, the bags to scrap.
+- The bags to scrap are the fewest whose loss leaves a plan with a finish. Between two such choices, the oldest bag on which they differ is kept. `hint` names them at once, oldest first.
+- If there's a finish, `hint` takes a best one, which is always the same for the same night and plan. Of its bags that I lack or haven't filled, it picks the one that's hung first, with ties by the station's name.
+- The first hint gives a new bag's station and letters, or says which bag of mine should hold more. The second gives the line to type, and repeats until the plan changes. Then hints begin afresh.
+- After a win, the postmaster's count is the fewest bags that can win the night.
+- Each reply takes under a second, on any night, with 100 bags in the plan.
+
+### Changing a plan
+- `put` and `take` leave a bag its label, its rides and its place in ties. Putting in a letter that's there already changes nothing, and taking out the last one scraps the bag. Clashes are allowed.
+- They refuse a line for its form first, then for an unknown letter, and then for an unknown bag. Last, `take` refuses the first letter that isn't in the bag.
+- `put 2 3` and `put 2 in` lack a bag, and get the example. But labels run on to IN and FROM, and while the plan has such a bag, that last word is its label.
+- `scrap` replies with a line for each label, as typed. A repeat counts once, and the first unknown label is refused.
+- A refused line changes nothing.
