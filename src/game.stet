@@ -25,7 +25,7 @@ pub type Game {
 
 table Command | usage: Str                            | purpose: Str {
   bag         | "bag 1 2 from Ashby by Lark to Crewe" | "make up a bag, or just: bag 1 2 a l c"
-  scrap       | "scrap A"                             | "take bag A out of the plan"
+  scrap       | "scrap A"                             | "scrap a bag, or several: scrap A D"
   clear       | "clear"                               | "scrap every bag"
   plan        | "plan"                                | "list your bags"
   run         | "run"                                 | "run the night, as often as you like"
@@ -77,7 +77,7 @@ pub fn Game.answer(edit self, line: Str) -> Reply {
 fn Game.obey(edit self, command: Command, words: [Text]) -> Reply {
   :say(match (command, words) {
     (:bag, _) => @add_bag(words)
-    (:scrap, [label]) => @scrap(label)
+    (:scrap, [_, ..]) => @scrap(words)
     (:clear, []) => @clear()
     (:plan, []) => @list_plan()
     (:run, []) => @run()
@@ -101,10 +101,15 @@ fn Game.add_bag(edit self, words: [Text]) -> Text {
   describe(bag)
 }
 
-fn Game.scrap(edit self, label: Str) -> Text {
-  position = @plan.find_where(bag => bag.label.equals_no_case_ascii(label))
+fn Game.scrap(edit self, labels: [Text]) -> Text {
+  scrapped = Set.of(labels.map(label => @plan[@find_bag(label)].label))
+  @plan.retain(bag => not scrapped.has(bag.label))
+  scrapped.map(label => "Scrapped bag {label}.").join("\n")
+}
+
+fn Game.find_bag(self, label: Str) -> Size {
+  @plan.find_where(bag => bag.label.equals_no_case_ascii(label))
     else fail Refusal { message: "There's no bag {orders.quote(label.upper_ascii())} in the plan." }
-  "Scrapped bag {@plan.remove(position).label}."
 }
 
 fn Game.clear(edit self) -> Text {

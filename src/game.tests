@@ -32,6 +32,16 @@ test "scrapping a bag leaves the other labels alone" {
   expect game.said("plan") == "Not in any bag: 1 2 3"
 }
 
+test "several bags are scrapped as typed, or else none is" {
+  var game = Game.new(1)
+  for line in ["bag 1 a l c", "bag 2 a l b", "bag 3 b o a"] { _ = game.said(line) }
+  before = copy game
+  expect game.said("scrap A Z Y") == "There's no bag \"Z\" in the plan."
+  expect game == before
+  expect game.said("scrap c, a, C") == "Scrapped bag C.\nScrapped bag A."
+  expect game.plan == [before.plan[1]]
+}
+
 test "another night starts with an empty plan" {
   var game = Game.new(1)
   _ = game.said("bag 1 a l c")
