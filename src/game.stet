@@ -6,7 +6,7 @@ import ./orders { Refusal }
 import ./posters
 import ./postmaster { Level }
 import ./puzzle { Puzzle }
-import ./railway { Bag }
+import ./railway { Bag, Letter }
 import ./report
 
 pub type NightNumber = Int where it >= 1
@@ -25,6 +25,8 @@ pub type Game {
 
 table Command | usage: Str                            | purpose: Str {
   bag         | "bag 1 2 from Ashby by Lark to Crewe" | "make up a bag, or just: bag 1 2 a l c"
+  put         | "put 2 3 in A"                        | "add letters to a bag"
+  take        | "take 2 from A"                       | "take letters out of a bag"
   scrap       | "scrap A"                             | "scrap a bag, or several: scrap A D"
   clear       | "clear"                               | "scrap every bag"
   plan        | "plan"                                | "list your bags"
@@ -38,6 +40,8 @@ table Command | usage: Str                            | purpose: Str {
   help        | "help"                                | "show this page"
   quit        | "quit"                                | "leave"
 }
+
+fn Command.reminder(self) -> Text { "Try it like this: {@usage}" }
 
 const rules = """
   Get every letter to its address by its deadline.
@@ -77,6 +81,8 @@ pub fn Game.answer(edit self, line: Str) -> Reply {
 fn Game.obey(edit self, command: Command, words: [Text]) -> Reply {
   :say(match (command, words) {
     (:bag, _) => @add_bag(words)
+    (:put, _) => @put_in(words)
+    (:take, _) => @take_out(words)
     (:scrap, [_, ..]) => @scrap(words)
     (:clear, []) => @clear()
     (:plan, []) => @list_plan()
@@ -90,7 +96,7 @@ fn Game.obey(edit self, command: Command, words: [Text]) -> Reply {
     (:night, [number]) => @go_to(number.to_int())
     (:help, _) => help()
     (:quit, []) => return :goodbye
-    else => "Try it like this: {command.usage}"
+    else => command.reminder()
   })
 }
 
@@ -101,6 +107,47 @@ fn Game.add_bag(edit self, words: [Text]) -> Text {
   describe(bag)
 }
 
+fn Game.put_in(edit self, words: [Text]) -> Text {
+  (letters, position) = @parse_change(:put, "in", words)
+  held = @plan[position].letters
+  @refill(position, @tonight.letters.filter(letter => held.has(letter) or letters.has(letter)))
+}
+
+fn Game.take_out(edit self, words: [Text]) -> Text {
+  (letters, position) = @parse_change(:take, "from", words)
+  bag = @plan[position]
+  if letters.first_where(letter => not bag.letters.has(letter)) is some(absent) {
+    fail Refusal { message: "Letter {absent.number} isn't in bag {bag.label}." }
+  }
+
+  left = bag.letters.filter(letter => not letters.has(letter))
+  if left.is_empty() { @scrap([bag.label]) } else { @refill(position, left) }
+}
+
+// Reads words such as "2 3 in A", and returns the letters as typed and the bag's position.
+fn Game.parse_change(
+  self,
+  command: Command,
+  small_word: Str,
+  words: [Text],
+) -> (List<Letter>, Size) {
+  count = words.find_where(word => word.to_int() is none) else words.size
+  label = match words[count..] {
+    [first, last] if count > 0 and first == small_word => last
+    // A long sitting's labels run on to IN and FROM.
+    [last] if count > 0 and (last != small_word or @plan.any(bag => bag.is_called(last))) => last
+    else => fail Refusal { message: command.reminder() }
+  }
+
+  letters = orders.parse_letters(@tonight.letters, words[..count])
+  (letters, @find_bag(label))
+}
+
+fn Game.refill(edit self, position: Size, letters: [Letter]) -> Text {
+  @plan[position].letters = letters
+  describe(@plan[position])
+}
+
 fn Game.scrap(edit self, labels: [Text]) -> Text {
   scrapped = Set.of(labels.map(label => @plan[@find_bag(label)].label))
   @plan.retain(bag => not scrapped.has(bag.label))
@@ -108,7 +155,7 @@ fn Game.scrap(edit self, labels: [Text]) -> Text {
 }
 
 fn Game.find_bag(self, label: Str) -> Size {
-  @plan.find_where(bag => bag.label.equals_no_case_ascii(label))
+  @plan.find_where(bag => bag.is_called(label))
     else fail Refusal { message: "There's no bag {orders.quote(label.upper_ascii())} in the plan." }
 }
 

@@ -42,6 +42,52 @@ test "several bags are scrapped as typed, or else none is" {
   expect game.plan == [before.plan[1]]
 }
 
+test "letters are put in a bag and taken out, and taking the last one scraps it" {
+  var game = Game.new(3)
+  _ = game.said("bag 2 a l b")
+  expect game.said("put 3, 1 3 a") == "Bag A: 1 2 3 from Ashby by Lark to Brook"
+  before = copy game
+  expect game.said("put 1 in A") == "Bag A: 1 2 3 from Ashby by Lark to Brook"
+  expect game == before
+  expect game.said("take 2 2 from A") == "Bag A: 1 3 from Ashby by Lark to Brook"
+  expect game.said("plan") == "Bag A: 1 3 from Ashby by Lark to Brook\nNot in any bag: 2 4"
+  expect game.said("take 3 1 A") == "Scrapped bag A."
+  expect game.said("plan") == "Not in any bag: 1 2 3 4"
+}
+
+test "a bag that's refilled keeps its place in a tie" {
+  var game = Game.new(1)
+  for line in ["bag 3 a l c", "bag 2 a l b", "put 1 in A", "take 3 from A"] { _ = game.said(line) }
+  expect game.said("run").contains("(bag B):\n        bag A was on the hook at 21:50")
+}
+
+test "put and take refuse a form, then a letter, then a bag, and change nothing" {
+  var game = Game.new(3)
+  _ = game.said("bag 1 2 a l b")
+  before = copy game
+  for rest in ["", "A", "in A", "9", "2 3", "9 in", "9 from Z", "1 to 3 in A", "3 in A B", "A 3"] {
+    expect game.said("put {rest}") == "Try it like this: put 2 3 in A"
+  }
+
+  for rest in ["", "A", "from A", "2", "2 from", "2 in A", "1 and 2 from A", "2 from from A"] {
+    expect game.said("take {rest}") == "Try it like this: take 2 from A"
+  }
+
+  for command in ["put", "take"] {
+    expect game.said("{command} 4 9 8 Z") == "There's no letter 9 tonight."
+    expect game.said("{command} 4 Z") == "There's no bag \"Z\" in the plan."
+  }
+
+  expect game.said("take 2 4 3 from A") == "Letter 4 isn't in bag A."
+  expect game == before
+}
+
+test "a bag may be called IN" {
+  var game = Game.new(1)
+  for _ in 0..248 { _ = game.said("bag 1 a l c") }
+  expect game.said(each("put 2 in", "put 2 in IN")) == "Bag IN: 1 2 from Ashby by Lark to Crewe"
+}
+
 test "another night starts with an empty plan" {
   var game = Game.new(1)
   _ = game.said("bag 1 a l c")

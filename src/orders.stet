@@ -22,13 +22,7 @@ pub fn parse_bag(network: Network, post: [Letter], label: Str, words: [Text]) ->
   if letter_count == 0 or route.size < 3 or route.size % 2 == 0 { fail Refusal { message: shape } }
   if not small_words_agree(words) { fail Refusal { message: shape } }
 
-  var letters = List<Letter>()
-  for word in terms[..letter_count] {
-    letter = post.first_where(each => word.to_int() == each.number)
-      else fail Refusal { message: "There's no letter {word} tonight." }
-    letters.push_unique(letter)
-  }
-
+  letters = parse_letters(post, terms[..letter_count])
   var rides = List<Ride>(), from = parse_station(network, route[0])
   for leg in route[1..].chunks(2) {
     train = parse_train(leg[0])
@@ -38,6 +32,18 @@ pub fn parse_bag(network: Network, post: [Letter], label: Str, words: [Text]) ->
   }
 
   Bag { label, letters: letters.sorted_by(letter => letter.number), rides }
+}
+
+// Returns the letters in the order that they're given. A repeat counts once.
+pub fn parse_letters(post: [Letter], words: [Text]) -> List<Letter> {
+  var letters = List<Letter>()
+  for word in words {
+    letter = post.first_where(each => word.to_int() == each.number)
+      else fail Refusal { message: "There's no letter {word} tonight." }
+    letters.push_unique(letter)
+  }
+
+  letters
 }
 
 // An order is read by position, so its small words mustn't say otherwise, as they do in "1 to 3"

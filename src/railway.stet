@@ -129,6 +129,8 @@ pub fn Ride.shares_drop_with(self, other: Ride) -> Bool {
   @train == other.train and @to.station == other.to.station
 }
 
+pub fn Bag.is_called(self, word: Str) -> Bool { @label.equals_no_case_ascii(word) }
+
 // Two bags are alike if they differ in no more than their labels.
 pub fn Bag.is_like(self, other: Bag) -> Bool { @letters == other.letters and @rides == other.rides }
 
