@@ -5,12 +5,13 @@ import ./night
 import ./puzzle { Puzzle }
 import ./railway { Bag, Letter, Network, Ride, Station }
 
+// A handicap only has to hold for ways of up to this many rides.
 const max_rides = 3
 
 pub type Handicap = no_handicap | never_sets_off_away | never_shares_a_bag
 
 // The rides of each bag that a letter travels in.
-type Way = List<List<Ride>>
+pub type Way = List<List<Ride>>
 
 data Choice { letter: Letter, ways: List<Way> }
 
@@ -23,7 +24,7 @@ pub fn can_win(tonight: Puzzle, handicap: Handicap) -> Bool {
         and not (handicap == :never_sets_off_away and leads_away(network, ride, letter.to))
     })
 
-    Choice { letter, ways: starts.flat_map(ride => ways_from([[ride]], rides, letter)) }
+    Choice { letter, ways: starts.flat_map(ride => ways_from([[ride]], rides, letter, max_rides)) }
   })
 
   can_finish(network.offices, [], [], choices, may_share: handicap != :never_shares_a_bag)
@@ -34,19 +35,19 @@ fn leads_away(network: Network, ride: Ride, address: Station) -> Bool {
 }
 
 // Returns every way to the letter's address that begins like this, even those that can't work.
-fn ways_from(start: Way, rides: [Ride], letter: Letter) -> List<Way> {
+fn ways_from(start: Way, rides: [Ride], letter: Letter, limit: Int) -> List<Way> {
   bag = start[start.size - 1]
   here = bag[bag.size - 1].to
   if here.time > letter.due { return [] }
 
   var ways = List<Way>()
   if here.station == letter.to { ways.push(start) }
-  if start.sum(each => each.size) == max_rides { return ways }
+  if start.sum(each => each.size) == limit { return ways }
 
   for ride in rides {
     if ride.from.station == here.station and ride.from.time >= here.time {
-      ways.append(ways_from(start + [[ride]], rides, letter))
-      ways.append(ways_from(copy start[..start.size - 1] + [bag + [ride]], rides, letter))
+      ways.append(ways_from(start + [[ride]], rides, letter, limit))
+      ways.append(ways_from(copy start[..start.size - 1] + [bag + [ride]], rides, letter, limit))
     }
   }
 
@@ -88,4 +89,21 @@ fn with_letter(plan: [Bag], letter: Letter, way: Way) -> List<Bag> {
   }
 
   bags
+}
+
+// Returns every way, of any length, that delivers the letter when it has the night to itself.
+pub fn ways_alone(network: Network, letter: Letter) -> List<Way> {
+  rides = network.services.flat_map(service => service.rides())
+  rides
+    .filter(ride => ride.from.station == letter.from)
+    .flat_map(ride => ways_from([[ride]], rides, letter, limit: rides.size))
+    .filter(way => wins_cleanly(network.offices, with_letter([], letter, way), [letter]))
+}
+
+// The letters are on time, and every bag makes all of its rides with all of its letters.
+pub fn wins_cleanly(offices: [Station], plan: [Bag], letters: [Letter]) -> Bool {
+  outcome = night.run(offices, plan)
+  outcome.is_won(letters)
+    and outcome.trips.sum(trip => trip.letters.size)
+      == plan.sum(bag => bag.rides.size * bag.letters.size)
 }

@@ -31,6 +31,25 @@ pub fn routes_for(network: Network, letter: Letter, max_rides: Int) -> List<Rout
   routes.filter(route => route.suits(letter))
 }
 
+// Returns every route that a player could send the letter by in time, with the fewest rides first.
+// Besides doubling back, it may stay sealed at a sorting office, even the one that it's for.
+pub fn every_route_for(network: Network, letter: Letter) -> List<Route> {
+  rides = network.services.flat_map(each => each.rides()).filter(ride => ride.to.time <= letter.due)
+  var longest = rides.filter(ride => ride.from.station == letter.from).map(ride => Route.of(ride))
+  var routes = List<Route>()
+  while not longest.is_empty() {
+    routes.append(longest.filter(route => route.suits(letter)))
+    longest = longest.flat_map(route => {
+      onward = rides.filter(ride => route.connects_with(ride))
+      sealed = onward.map(ride => route.continued(ride, offices: []))
+      if route.to == letter.to or not network.offices.has(route.to) { return sealed }
+      onward.map(ride => route.continued(ride, network.offices)) + sealed
+    })
+  }
+
+  routes
+}
+
 // Returns the routes that begin with one of `starts`, and go on by any of `rides` that they may
 // take.
 fn grow(
@@ -40,10 +59,7 @@ fn grow(
   max_rides: Int,
   may_take: fn(Route, Ride) -> Bool,
 ) -> List<Route> {
-  var longest = starts.map(ride => {
-    Route { from: ride.from.station, to: ride.to.station, arrival: ride.to.time, stages: [[ride]] }
-  })
-
+  var longest = starts.map(ride => Route.of(ride))
   var routes = copy longest
   for _ in 1..max_rides {
     longest = longest.flat_map(route => rides.filter_map(ride => {
@@ -57,11 +73,15 @@ fn grow(
   routes
 }
 
+fn Route.of(ride: Ride) -> Route {
+  Route { from: ride.from.station, to: ride.to.station, arrival: ride.to.time, stages: [[ride]] }
+}
+
 fn Route.connects_with(self, ride: Ride) -> Bool {
   ride.from.station == @to and @arrival <= ride.hung_at()
 }
 
-// A bag could stay sealed at a sorting office, but filling a new one there does as well.
+// The letter goes on in a new bag if it's at one of `offices`, and otherwise in the same one.
 fn Route.continued(self, ride: Ride, offices: [Station]) -> Route {
   var stages = copy @stages
   if offices.has(@to) { stages.push([ride]) } else { stages[stages.size - 1].push(ride) }

@@ -1,6 +1,8 @@
 import ./clock
 import ./lessons
 import ./night
+import ./player
+import ./postmaster { Level }
 import ./sample
 
 fn letter_for(route: Route, number: Int) -> Letter {
@@ -53,4 +55,14 @@ test "the fourth lesson needs a shared bag, and a letter that sets off the wrong
     each => each.filter(route => route.to == :ashby or route.stages[0][0].train != :lark)
   )
   expect direct.all(each => each.size > 0) and not can_combine(direct, may_share_bags: true)
+}
+
+test "a letter's routes are all the ways that the night delivers it by" (level: Level, seed: Int) {
+  tonight = postmaster.invent(level, seed)
+  for letter in tonight.letters {
+    routes = every_route_for(tonight.network, letter)
+    ways = player.ways_alone(tonight.network, letter)
+    expect routes.size == ways.size
+    expect ways.all(way => routes.any(route => route.stages.map(stage => copy stage[..]) == way))
+  }
 }
