@@ -1,5 +1,7 @@
 // One sitting: takes a line from the player, and returns the reply.
+import ./chart { Chart }
 import ./clock
+import ./finish
 import ./lessons
 import ./night { Night, met_deadline }
 import ./orders { Refusal }
@@ -194,12 +196,16 @@ fn Game.run(self) -> Text {
   on_time = letters.count(letter => outcome.is_on_time(letter))
   verdict = if outcome.is_won(letters) {
     "Every letter is on time! You used {@plan.size.with_noun("bag", "bags")}, and the postmaster "
-      + "used {@tonight.solution.size}.\nType \"next\" for another night."
+      + "used {@fewest_bags()}.\nType \"next\" for another night."
   } else {
     "On time: {on_time} of {letters.size}. Change the plan, and run it again."
   }
 
   "{report.journeys(outcome, @plan, letters)}\n\n{verdict}"
+}
+
+fn Game.fewest_bags(self) -> Size {
+  (finish.best_finish(Chart.new(@tonight), []) else panic("every night can be won")).size
 }
 
 // Points to the postmaster's first bag that the plan lacks, and spells it out if asked again.

@@ -122,6 +122,18 @@ test "each night is won by typing in the postmaster's bags, and fits an 80-colum
   }
 }
 
+fn Game.enter(edit self, lines: [Str]) {
+  for line in lines { _ = @said(line) }
+}
+
+test "the postmaster's count is the fewest bags that can win, and not what he first thought of" {
+  var game = Game.new(14)
+  game.enter(["bag 7 g l e", "bag 3 d m b p e", "bag 1 2 d o f", "bag 4 f o g v a", "bag 6 g s b"])
+  game.enter(["bag 1 f s a", "bag 2 5 f v b"])
+  expect game.tonight.solution.size == 7
+  expect game.said("run").contains("You used 7 bags, and the postmaster used 6.")
+}
+
 test "the last night has no next" {
   var game = Game.new(Int.max_value())
   expect game.said("next") == "There's no such night."

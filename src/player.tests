@@ -107,3 +107,23 @@ pub fn wins_cleanly(offices: [Station], plan: [Bag], letters: [Letter]) -> Bool 
     and outcome.trips.sum(trip => trip.letters.size)
       == plan.sum(bag => bag.rides.size * bag.letters.size)
 }
+
+// Returns every plan that wins with no missed connection, each in just one order of its bags.
+pub fn every_win(tonight: Puzzle) -> List<List<Bag>> {
+  choices =
+    tonight.letters.map(letter => Choice { letter, ways: ways_alone(tonight.network, letter) })
+  var wins: List<List<Bag>> = [[]], sent = List<Letter>()
+  for Choice { letter, ways } in choices.sorted_by(choice => choice.ways.size) {
+    sent.push(letter)
+    wins = wins.flat_map(plan => ways.filter_map(way => {
+      bags = with_letter(plan, letter, way)
+      if wins_cleanly(tonight.network.offices, bags, sent) { bags } else { none }
+    }))
+  }
+
+  for edit win in wins {
+    for edit bag in win { bag.letters.sort_by(letter => letter.number) }
+  }
+
+  wins
+}

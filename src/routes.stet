@@ -102,7 +102,7 @@ pub fn Route.fits_with(self, other: Route) -> Bool {
   @stages.all(mine => other.stages.all(theirs => mine == theirs or not clash(mine, theirs)))
 }
 
-fn clash(one: [Ride], other: [Ride]) -> Bool {
+pub fn clash(one: [Ride], other: [Ride]) -> Bool {
   one.any(a => other.any(b => a.shares_hook_with(b) or a.shares_drop_with(b)))
 }
 

@@ -1,0 +1,62 @@
+// A slow model of the postmaster's help, from the words of its rules. It lists every plan that wins
+// with no missed connection, and reads its answers from the list.
+import random { Rng }
+import ./lessons
+import ./player
+import ./postmaster { Level }
+import ./puzzle { Puzzle }
+import ./railway { Bag }
+
+pub type Oracle { pub readonly tonight: Puzzle, wins: List<List<Bag>> }
+
+pub fn Oracle.new(tonight: Puzzle) -> Oracle { Oracle { tonight, wins: player.every_win(tonight) } }
+
+// Returns a lesson, or else a night of any level.
+pub fn sample_night(number: Int) -> Puzzle {
+  lessons.lesson(number) else postmaster.invent(Level.all[number % 3], number)
+}
+
+pub fn Oracle.best_finishes(self, plan: [Bag]) -> List<List<Bag>> {
+  finishes = @wins.filter(win => not survivors(plan, win).has(false))
+  fewest = finishes.map(win => win.size).min()
+  finishes.filter(win => win.size == fewest)
+}
+
+// Says which of the plan's bags the win can be made from, if it prefers older ones.
+fn survivors(plan: [Bag], win: [Bag]) -> List<Bool> {
+  var kept = List.filled(plan.size, false)
+  for full in win {
+    oldest = plan.find_where(bag => {
+      bag.rides == full.rides and bag.letters.all(letter => full.letters.has(letter))
+    })
+
+    if oldest is some(position) { kept[position] = true }
+  }
+
+  kept
+}
+
+// Most of the bags come from one win. The rest come from other wins, or would only do for a letter
+// that had the night to itself, or have a letter that doesn't belong.
+pub fn Oracle.random_plan(self, edit rng: Rng, size: Size) -> List<Bag> {
+  letters = @tonight.letters
+  var favorite = copy @wins[rng.below(@wins.size)]
+  rng.shuffle(edit favorite)
+  List.filled_by(size, position => {
+    letter = letters[rng.below(letters.size)]
+    source = match rng.below(10) {
+      0 => {
+        ways = player.ways_alone(@tonight.network, letter)
+        ways[rng.below(ways.size)].map(rides => Bag { label: "", letters: [letter], rides })
+      }
+      1..=7 if favorite.pop() is some(bag) => [bag]
+      else => copy @wins[rng.below(@wins.size)]
+    }
+
+    bag = source[rng.below(source.size)]
+    var held = rng.sample(bag.letters, rng.between(1, bag.letters.size))
+    if rng.chance(0.05) { held.push_unique(letter) }
+    held.sort_by(each => each.number)
+    Bag { label: railway.bag_label(position), letters: held, rides: bag.rides }
+  })
+}
