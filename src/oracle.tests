@@ -2,14 +2,21 @@
 // with no missed connection, and reads its answers from the list.
 import random { Rng }
 import ./lessons
-import ./player
+import ./player { Way }
 import ./postmaster { Level }
 import ./puzzle { Puzzle }
 import ./railway { Bag }
 
-pub type Oracle { pub readonly tonight: Puzzle, wins: List<List<Bag>> }
+pub type Oracle {
+  pub readonly tonight: Puzzle,
+  wins: List<List<Bag>>,
+  ways_alone: List<List<Way>>,  // by letter
+}
 
-pub fn Oracle.new(tonight: Puzzle) -> Oracle { Oracle { tonight, wins: player.every_win(tonight) } }
+pub fn Oracle.new(tonight: Puzzle) -> Oracle {
+  ways_alone = tonight.letters.map(letter => player.ways_alone(tonight.network, letter))
+  Oracle { tonight, wins: player.every_win(tonight), ways_alone }
+}
 
 // Returns a lesson, or else a night of any level.
 pub fn sample_night(number: Int) -> Puzzle {
@@ -20,6 +27,20 @@ pub fn Oracle.best_finishes(self, plan: [Bag]) -> List<List<Bag>> {
   finishes = @wins.filter(win => not survivors(plan, win).has(false))
   fewest = finishes.map(win => win.size).min()
   finishes.filter(win => win.size == fewest)
+}
+
+// The fewest bags whose loss leaves a plan with a finish. In a tie, the oldest on which the choices
+// differ is kept, and true sorts after false.
+pub fn Oracle.scrapped(self, plan: [Bag]) -> List<Bag> {
+  choices = @wins.map(win => survivors(plan, win))
+  kept = choices.max_by(choice => (choice.count(is_kept => is_kept), choice[..]))
+    else panic("every night can be won")
+  var lost = List<Bag>()
+  for position, bag in plan {
+    if not kept[position] { lost.push(bag) }
+  }
+
+  lost
 }
 
 // Says which of the plan's bags the win can be made from, if it prefers older ones.
@@ -46,7 +67,7 @@ pub fn Oracle.random_plan(self, edit rng: Rng, size: Size) -> List<Bag> {
     letter = letters[rng.below(letters.size)]
     source = match rng.below(10) {
       0 => {
-        ways = player.ways_alone(@tonight.network, letter)
+        ways = @ways_alone[letter.number - 1]
         ways[rng.below(ways.size)].map(rides => Bag { label: "", letters: [letter], rides })
       }
       1..=7 if favorite.pop() is some(bag) => [bag]
