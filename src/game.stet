@@ -1,7 +1,6 @@
 // One sitting: takes a line from the player, and returns the reply.
-import ./chart { Chart }
+import ./advice
 import ./clock
-import ./finish
 import ./lessons
 import ./night { Night, met_deadline }
 import ./orders { Refusal }
@@ -36,6 +35,7 @@ table Command | usage: Str                            | purpose: Str {
   at          | "at 23:15"                            | "see where each letter would be by then"
   board       | "board Crewe"                         | "list the trains that pass a station"
   show        | "show"                                | "show the map, trains and letters"
+  check       | "check"                               | "ask whether your plan can still win"
   hint        | "hint"                                | "ask the postmaster"
   next        | "next"                                | "go on to the next night"
   night       | "night 3"                             | "go to any night"
@@ -54,6 +54,8 @@ const rules = """
   - A sorting office opens any bag that ends there. Other stations accept a bag
     only if all of its letters are for them.
   """
+
+const no_help = "Your plan needs no help. Type \"run\"."
 
 pub fn Game.new(number: NightNumber) -> Game {
   Game {
@@ -93,6 +95,7 @@ fn Game.obey(edit self, command: Command, words: [Text]) -> Reply {
     (:board, [name]) =>
       posters.board(@tonight.network, orders.parse_station(@tonight.network, name))
     (:show, []) => @opening()
+    (:check, []) => @check()
     (:hint, []) => @hint()
     (:next, []) => @go_to(@number.checked_add(1))
     (:night, [number]) => @go_to(number.to_int())
@@ -195,8 +198,8 @@ fn Game.run(self) -> Text {
   outcome = @outcome()
   on_time = letters.count(letter => outcome.is_on_time(letter))
   verdict = if outcome.is_won(letters) {
-    "Every letter is on time! You used {@plan.size.with_noun("bag", "bags")}, and the postmaster "
-      + "used {@fewest_bags()}.\nType \"next\" for another night."
+    "Every letter is on time! You used {count_bags(@plan.size)}, and the postmaster "
+      + "used {advice.fewest_bags(@tonight)}.\nType \"next\" for another night."
   } else {
     "On time: {on_time} of {letters.size}. Change the plan, and run it again."
   }
@@ -204,14 +207,19 @@ fn Game.run(self) -> Text {
   "{report.journeys(outcome, @plan, letters)}\n\n{verdict}"
 }
 
-fn Game.fewest_bags(self) -> Size {
-  (finish.best_finish(Chart.new(@tonight), []) else panic("every night can be won")).size
+fn Game.check(self) -> Text {
+  match advice.advise(@tonight, @plan) {
+    :needs_no_help => no_help
+    :can_win(finish) => "Your plan can still win, with {count_bags(finish.size)} in all."
+    :scrap(positions) =>
+      "Your plan has gone wrong. The postmaster would scrap {count_bags(positions.size)}."
+  }
 }
 
 // Points to the postmaster's first bag that the plan lacks, and spells it out if asked again.
 fn Game.hint(edit self) -> Text {
   solution = @tonight.solution
-  if @outcome().is_won(@tonight.letters) { return "Your plan needs no help. Type \"run\"." }
+  if @outcome().is_won(@tonight.letters) { return no_help }
 
   position = solution.find_where(wanted => not @plan.any(bag => bag.is_like(wanted))) else {
     spare = @plan.filter(bag => not solution.any(wanted => bag.is_like(wanted)))
@@ -238,6 +246,8 @@ fn Game.go_to(edit self, number: Int?) -> Text {
 }
 
 fn describe(bag: Bag) -> Text { "Bag {bag.label}: {orders.format_bag(bag)}" }
+
+fn count_bags(count: Size) -> Text { count.with_noun("bag", "bags") }
 
 fn help() -> Text {
   commands = Command.all.map(command => "  {command.usage.pad_end(37)}{command.purpose}")

@@ -134,6 +134,38 @@ test "the postmaster's count is the fewest bags that can win, and not what he fi
   expect game.said("run").contains("You used 7 bags, and the postmaster used 6.")
 }
 
+test "check counts a best finish, or else the bags to scrap, and changes nothing" {
+  var game = Game.new(5)
+  game.enter(["bag 2 a l d", "bag 3 4 b l d", "bag 2 a l b m d", "bag 1 a l b"])
+  before = copy game
+  expect game.said("check") == "Your plan has gone wrong. The postmaster would scrap 2 bags."
+  expect game.said("check 1") == "Try it like this: check"
+  expect game == before
+  _ = game.said("scrap A D")
+  expect game.said("check") == "Your plan can still win, with 4 bags in all."
+}
+
+test "a plan that wins with a miss needs no help" {
+  var game = Game.new(1)
+  game.enter(["bag 1 a l c", "bag 2 a l b", "bag 3 b o a"])
+  expect game.said("check") == "Your plan has gone wrong. The postmaster would scrap 1 bag."
+  _ = game.said("put 2 in A")
+  expect game.said("check") == "Your plan needs no help. Type \"run\"."
+  expect game.said("run").contains("You used 3 bags, and the postmaster used 2.")
+}
+
+test "a finish may take a long route, and stay sealed at a sorting office" {
+  var game = Game.new(1016)
+  game.enter(["bag 4 e o h m d", "bag 4 5 8 d p g w e v b"])
+  expect game.said("check") == "Your plan can still win, with 8 bags in all."
+  _ = game.said("bag 4 e o h m d")
+  expect game.said("check") == "Your plan has gone wrong. The postmaster would scrap 1 bag."
+}
+
+test "help lists the commands that change and check a plan" {
+  expect help().contains(each("\n  put 2 3 in A ", "\n  take 2 from A ", "\n  check "))
+}
+
 test "the last night has no next" {
   var game = Game.new(Int.max_value())
   expect game.said("next") == "There's no such night."

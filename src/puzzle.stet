@@ -24,7 +24,7 @@ pub fn Puzzle.checked(
 }
 
 // The plan uses only tonight's letters and trains, and it delivers every letter on time.
-fn solves(network: Network, letters: [Letter], plan: [Bag]) -> Bool {
+pub fn solves(network: Network, letters: [Letter], plan: [Bag]) -> Bool {
   claim if result {
     every bag in plan { bag.belongs_to(network, letters) }
   }

@@ -1,0 +1,48 @@
+// What the postmaster makes of the player's plan. The searches propose a finish, and it's only
+// offered once it has been run through the night.
+import ./chart { Chart }
+import ./finish
+import ./night
+import ./puzzle { Puzzle }
+import ./railway { Bag }
+import ./salvage
+
+pub type Advice =
+  | needs_no_help
+  | can_win(finish: List<Bag>)    // A best finish. It begins with the plan's bags, filled.
+  | scrap(positions: List<Size>)  // There's no finish unless these go.
+
+pub fn advise(tonight: Puzzle, plan: [Bag]) -> Advice {
+  if night.run(tonight.network.offices, plan).is_won(tonight.letters) { return :needs_no_help }
+
+  chart = Chart.new(tonight)
+  positions = salvage.bags_to_scrap(chart, plan)
+  if positions.is_empty() {
+    :can_win(checked_finish(tonight, chart, plan))
+  } else {
+    :scrap(positions)
+  }
+}
+
+// A win with a miss needs no fewer, since it would still win without whatever was left behind.
+pub fn fewest_bags(tonight: Puzzle) -> Size { checked_finish(tonight, Chart.new(tonight), []).size }
+
+fn checked_finish(tonight: Puzzle, chart: Chart, plan: [Bag]) -> List<Bag> {
+  bags = finish.best_finish(chart, plan) else panic("a plan with nothing to scrap has a finish")
+  if not is_finish(tonight, plan, bags) { panic("routes that fit together finish the plan") }
+  bags
+}
+
+fn is_finish(tonight: Puzzle, plan: [Bag], bags: [Bag]) -> Bool {
+  if bags.size < plan.size { return false }
+  for position, mine in plan {
+    full = bags[position]
+    if full.rides != mine.rides or not mine.letters.all(letter => full.letters.has(letter)) {
+      return false
+    }
+  }
+
+  outcome = night.run(tonight.network.offices, bags)
+  puzzle.solves(tonight.network, tonight.letters, bags)
+    and tonight.letters.all(letter => outcome.misses_of(letter).is_empty())
+}
