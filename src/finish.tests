@@ -18,7 +18,8 @@ test "a best finish is one of the model's, and there's none only if the model ha
     expect finish[..plan.size].map(bag => (bag.label, bag.rides))
       == plan.map(bag => (bag.label, bag.rides))
     expect expected.any(win => {
-      win.size == finish.size and win.all(full => finish.any(bag => bag.is_like(full)))
+      win.size == finish.size
+        and win.all(full => finish.any(bag => Bag { ..bag, label: "" } == full))
     })
   }
 }

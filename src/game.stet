@@ -19,7 +19,7 @@ pub type Game {
   tonight: Puzzle,
   plan: List<Bag> = [],
   bags_made: Size = 0,       // Labels aren't used again after a bag is scrapped.
-  hinted_bag: Size? = none,  // The position in the solution that the last hint was about.
+  has_hinted: Bool = false,  // The first hint has been given since the plan last changed.
 }
   // Whatever the player types, the plan has only tonight's letters and tonight's trains.
   claim every bag in @plan { bag.belongs_to(@tonight.network, @tonight.letters) }
@@ -109,6 +109,7 @@ fn Game.add_bag(edit self, words: [Text]) -> Text {
   bag = orders.parse_bag(@tonight.network, @tonight.letters, railway.bag_label(@bags_made), words)
   @plan.push(bag)
   @bags_made += 1
+  @has_hinted = false
   describe(bag)
 }
 
@@ -149,6 +150,7 @@ fn Game.parse_change(
 }
 
 fn Game.refill(edit self, position: Size, letters: [Letter]) -> Text {
+  if @plan[position].letters != letters { @has_hinted = false }
   @plan[position].letters = letters
   describe(@plan[position])
 }
@@ -156,6 +158,7 @@ fn Game.refill(edit self, position: Size, letters: [Letter]) -> Text {
 fn Game.scrap(edit self, labels: [Text]) -> Text {
   scrapped = Set.of(labels.map(label => @plan[@find_bag(label)].label))
   @plan.retain(bag => not scrapped.has(bag.label))
+  @has_hinted = false
   scrapped.map(label => "Scrapped bag {label}.").join("\n")
 }
 
@@ -165,6 +168,7 @@ fn Game.find_bag(self, label: Str) -> Size {
 }
 
 fn Game.clear(edit self) -> Text {
+  if not @plan.is_empty() { @has_hinted = false }
   @plan.clear()
   @bags_made = 0
   "The plan is empty."
@@ -216,25 +220,39 @@ fn Game.check(self) -> Text {
   }
 }
 
-// Points to the postmaster's first bag that the plan lacks, and spells it out if asked again.
 fn Game.hint(edit self) -> Text {
-  solution = @tonight.solution
-  if @outcome().is_won(@tonight.letters) { return no_help }
-
-  position = solution.find_where(wanted => not @plan.any(bag => bag.is_like(wanted))) else {
-    spare = @plan.filter(bag => not solution.any(wanted => bag.is_like(wanted)))
-    return "You have all of the postmaster's bags. Scrap {spare.map(bag => bag.label).join(", ")}."
+  match advice.advise(@tonight, @plan) {
+    :needs_no_help => no_help
+    :can_win(finish) => {
+      (clue, line) = next_step(@plan, finish)
+      if replace(edit @has_hinted, true) { would_say(line) } else { clue }
+    }
+    :scrap(positions) =>
+      would_say("scrap {positions.map(position => @plan[position].label).join(" ")}")
   }
-
-  bag = solution[position]
-  if @hinted_bag == position {
-    return "The postmaster would say: bag {orders.format_bag(bag)}"
-  }
-
-  @hinted_bag = position
-  "The postmaster has a bag from {bag.rides[0].from.station.title} that holds just "
-    + "{orders.format_numbers(bag.letters)}.\nAsk again for its trains."
 }
+
+// Returns a clue to the finish's first bag that the plan lacks or hasn't filled, and the line that
+// would put that right.
+fn next_step(plan: [Bag], finish: [Bag]) -> (Text, Text) {
+  wanted = finish
+      .filter(bag => not plan.has(bag))
+      .min_by(bag => (bag.rides[0].hung_at(), bag.rides[0].from.station.title))
+    else panic("a plan that doesn't win isn't its own finish")
+  if plan.first_where(bag => bag.rides == wanted.rides) is some(mine) {
+    missing = wanted.letters.filter(letter => not mine.letters.has(letter))
+    return (
+      "Bag {mine.label} should hold more.\nAsk again for its letters.",
+      "put {orders.format_numbers(missing)} in {mine.label}",
+    )
+  }
+
+  clue = "The postmaster has a bag from {wanted.rides[0].from.station.title} that holds just "
+    + "{orders.format_numbers(wanted.letters)}.\nAsk again for its trains."
+  (clue, "bag {orders.format_bag(wanted)}")
+}
+
+fn would_say(line: Str) -> Text { "The postmaster would say: {line}" }
 
 fn Game.go_to(edit self, number: Int?) -> Text {
   if number is some(given) and NightNumber.of(given) is some(chosen) {

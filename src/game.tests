@@ -1,6 +1,9 @@
 import random
 import ./model { World }
+import ./oracle { Oracle }
 import ./player
+import ./railway { service }
+import ./sample
 
 fn Game.said(edit self, line: Str) -> Text {
   :say(text) = @answer(line) else panic("the game answers this line")
@@ -174,8 +177,8 @@ test "the last night has no next" {
 test "a hint gives a bag's letters first, and its trains next" {
   var game = Game.new(4)
   expect game.said("hint")
-    == "The postmaster has a bag from Brook that holds just 1 2.\nAsk again for its trains."
-  expect game.said("hint") == "The postmaster would say: bag 1 2 from Brook by Lark to Ashby"
+    == "The postmaster has a bag from Brook that holds just 1 3.\nAsk again for its trains."
+  expect game.said("hint") == "The postmaster would say: bag 1 3 from Brook by Lark to Ashby"
 }
 
 // Does what the hints say, and returns the first that isn't about a missing bag.
@@ -192,10 +195,100 @@ test "following the hints wins the night" {
   expect game.follow_hints() == "Your plan needs no help. Type \"run\"."
 }
 
-test "the last hint names the bags that are in the way" {
+test "a hint names the bags that are in the way at once, oldest first" {
+  var game = Game.new(5)
+  game.enter(["bag 2 a l d", "bag 3 4 b l d", "bag 2 a l b m d", "bag 1 a l b"])
+  for _ in 0..2 {
+    expect game.said("hint") == "The postmaster would say: scrap A D"
+  }
+}
+
+const fill_a = "Bag A should hold more.\nAsk again for its letters."
+
+test "the second hint repeats for as long as the plan is the same" {
   var game = Game.new(1)
-  _ = game.said("bag 1 a l b")
-  expect game.follow_hints() == "You have all of the postmaster's bags. Scrap A."
+  _ = game.said("bag 1 a l c")
+  expect game.said("hint") == fill_a
+  for line in ["check", "run", "put 1 in A", "take 2 from A", "scrap A Z", "bag 9 a l c"] {
+    _ = game.said(line)
+    expect game.said("hint") == "The postmaster would say: put 2 in A"
+  }
+
+  game.enter(["clear", "hint", "clear"])
+  expect game.said("hint") == "The postmaster would say: bag 1 2 from Ashby by Lark to Crewe"
+}
+
+test "hints begin afresh after any change to the plan" {
+  var game = Game.new(3)
+  game.enter(["bag 1 2 a l b", "bag 3 b o d", "hint"])
+  _ = game.said(each("bag 4 d m b", "put 3 in A", "take 2 from A", "take 3 B", "scrap B", "clear"))
+  expect game.said("hint").contains("\nAsk again")
+}
+
+test "of two bags that are hung together, a hint picks by the station's name" {
+  // Letter 2's bag is hung at Ashby at 21:50, just as letter 1's is at Derby.
+  from_derby = service(:lark, [(:derby, 22, 0), (:brook, 22, 20)]).rides()
+  from_ashby = service(:owl, [(:ashby, 22, 0), (:brook, 22, 30)]).rides()
+  finish = [
+    Bag { label: "", letters: [sample.letter(1)], rides: from_derby },
+    Bag { label: "", letters: [sample.letter(2)], rides: from_ashby },
+  ]
+
+  expect next_step([], finish).1 == "bag 2 from Ashby by Owl to Brook"
+}
+
+// The line that a hint has to give, if it takes this finish.
+fn line_towards(plan: [Bag], finish: [Bag]) -> Text {
+  for bag in finish.sorted_by(each => (each.rides[0].from.time, each.rides[0].from.station.name)) {
+    mine =
+      plan.first_where(each => each.rides == bag.rides) else return "bag {orders.format_bag(bag)}"
+    missing = bag.letters.filter(letter => not mine.letters.has(letter))
+    if missing.size > 0 {
+      return "put {orders.format_numbers(missing)} in {mine.label}"
+    }
+  }
+
+  panic("the plan isn't finished")
+}
+
+test "from any plan, check and hint agree with the model at each step, and the hints win" {
+  set_time_limit(120s)
+  var game = Game.new(each(1..=40)), rng = random.new(game.number)
+  model = Oracle.new(game.tonight)
+  for size in [0, 1, 2, 4, 8, 100] {
+    _ = game.said("clear")
+    for bag in model.random_plan(edit rng, size) {
+      if rng.chance(0.1) { game.order_at_random(edit rng) }
+      _ = game.said("bag {orders.format_bag(bag)}")
+    }
+
+    while not game.outcome().is_won(game.tonight.letters) {
+      finishes = model.best_finishes(game.plan)
+      lost = model.scrapped(game.plan).map(bag => bag.label)
+      checked = game.said("check")
+      first = game.said("hint")
+      line = copy game.said("hint").trim_prefix("The postmaster would say: ")
+      if finishes.first() is some(finish) {
+        expect checked == "Your plan can still win, with {finish.size} bags in all."
+        expect first.contains("\nAsk again")
+        expect finishes.any(each => line_towards(game.plan, each) == line)
+      } else {
+        bags = if lost.size == 1 { "1 bag" } else { "{lost.size} bags" }
+        expect checked == "Your plan has gone wrong. The postmaster would scrap {bags}."
+        expect line == "scrap {lost.join(" ")}" and first == "The postmaster would say: {line}"
+      }
+
+      before = copy game.plan
+      _ = game.said(line)
+      expect game.plan != before
+    }
+
+    for command in ["check", "hint"] {
+      expect game.said(command) == "Your plan needs no help. Type \"run\"."
+    }
+
+    expect game.said("run").contains("the postmaster used {model.best_finishes([])[0].size}.\n")
+  }
 }
 
 test "at shows each letter's one place" {

@@ -131,9 +131,6 @@ pub fn Ride.shares_drop_with(self, other: Ride) -> Bool {
 
 pub fn Bag.is_called(self, word: Str) -> Bool { @label.equals_no_case_ascii(word) }
 
-// Two bags are alike if they differ in no more than their labels.
-pub fn Bag.is_like(self, other: Bag) -> Bool { @letters == other.letters and @rides == other.rides }
-
 // Returns A to Z, then AA, AB and so on.
 pub fn bag_label(bags_before: Size) -> Text {
   last = "{Char(u8('A' + bags_before % 26))}"
