@@ -1,0 +1,280 @@
+// Whole sittings. Each line after "> " is typed, and what follows it is the reply.
+import ./game { Game, NightNumber }
+
+fn play(night: NightNumber, transcript: Str) {
+  var game = Game.new(night)
+  for turn in "\n{transcript}".split_text("\n> ").list()[1..] {
+    (line, some(reply)) = turn.cut('\n') else panic("each line has a reply")
+    expect game.answer(line) == :say(reply)
+  }
+}
+
+test "hints fill a bag of mine, and then add one" {
+  play(1, """
+    > check
+    Your plan can still win, with 2 bags in all.
+    > bag 1 a l c
+    Bag A: 1 from Ashby by Lark to Crewe
+    > hint
+    Bag A should hold more.
+    Ask again for its letters.
+    > check
+    Your plan can still win, with 2 bags in all.
+    > hint
+    The postmaster would say: put 2 in A
+    > put 2 in A
+    Bag A: 1 2 from Ashby by Lark to Crewe
+    > hint
+    The postmaster has a bag from Brook that holds just 3.
+    Ask again for its trains.
+    > hint
+    The postmaster would say: bag 3 from Brook by Owl to Ashby
+    > hint
+    The postmaster would say: bag 3 from Brook by Owl to Ashby
+    > bag 3 b o a
+    Bag B: 3 from Brook by Owl to Ashby
+    > check
+    Your plan needs no help. Type "run".
+    > hint
+    Your plan needs no help. Type "run".
+    """)
+}
+
+test "hints scrap a bag, and then lead on from the rest" {
+  play(4, """
+    > bag 1 b l a
+    Bag A: 1 from Brook by Lark to Ashby
+    > bag 2 b m c
+    Bag B: 2 from Brook by Meteor to Crewe
+    > bag 3 b m d
+    Bag C: 3 from Brook by Meteor to Derby
+    > check
+    Your plan has gone wrong. The postmaster would scrap 1 bag.
+    > hint
+    The postmaster would say: scrap C
+    > scrap C
+    Scrapped bag C.
+    > hint
+    Bag A should hold more.
+    Ask again for its letters.
+    > hint
+    The postmaster would say: put 3 in A
+    > put 3 in A
+    Bag A: 1 3 from Brook by Lark to Ashby
+    > hint
+    The postmaster has a bag from Ashby that holds just 3.
+    Ask again for its trains.
+    > hint
+    The postmaster would say: bag 3 from Ashby by Meteor to Derby
+    > bag 3 a m d
+    Bag D: 3 from Ashby by Meteor to Derby
+    > run
+    Letter 1, Brook to Ashby by 22:30: on time
+      22:00 Brook, in bag A on the Lark
+      22:20 Ashby, delivered
+    Letter 2, Brook to Crewe by 23:30: on time
+      23:00 Brook, in bag B on the Meteor
+      23:20 Crewe, delivered
+    Letter 3, Brook to Derby by 23:45: on time
+      22:00 Brook, in bag A on the Lark
+      22:20 Ashby, sorted
+      22:40 Ashby, in bag D on the Meteor
+      23:40 Derby, delivered
+
+    Every letter is on time! You used 3 bags, and the postmaster used 3.
+    Type "next" for another night.
+    """)
+}
+
+test "a hint finishes a plan that isn't the postmaster's" {
+  play(12, """
+    > bag 6 e l c r f
+    Bag A: 6 from Eling by Lark to Crewe by Raven to Fleet
+    > bag 2 3 d p e r g
+    Bag B: 2 3 from Derby by Pilot to Eling by Raven to Goole
+    > bag 5 e m c p b
+    Bag C: 5 from Eling by Meteor to Crewe by Pilot to Brook
+    > bag 4 e p a
+    Bag D: 4 from Eling by Pilot to Ashby
+    > bag 2 7 g v f
+    Bag E: 2 7 from Goole by Vixen to Fleet
+    > check
+    Your plan can still win, with 6 bags in all.
+    > hint
+    The postmaster has a bag from Crewe that holds just 1.
+    Ask again for its trains.
+    > hint
+    The postmaster would say: bag 1 from Crewe by Vixen to Eling
+    > bag 1 c v e
+    Bag F: 1 from Crewe by Vixen to Eling
+    > check
+    Your plan needs no help. Type "run".
+    """)
+}
+
+test "several bags are scrapped, and then the plan can win" {
+  play(5, """
+    > bag 2 a l d
+    Bag A: 2 from Ashby by Lark to Derby
+    > bag 3 4 b l d
+    Bag B: 3 4 from Brook by Lark to Derby
+    > bag 2 a l b m d
+    Bag C: 2 from Ashby by Lark to Brook by Meteor to Derby
+    > bag 1 a l b
+    Bag D: 1 from Ashby by Lark to Brook
+    > check
+    Your plan has gone wrong. The postmaster would scrap 2 bags.
+    > hint
+    The postmaster would say: scrap A D
+    > scrap A Z
+    There's no bag "Z" in the plan.
+    > scrap d, a, D
+    Scrapped bag D.
+    Scrapped bag A.
+    > check
+    Your plan can still win, with 4 bags in all.
+    > plan
+    Bag B: 3 4 from Brook by Lark to Derby
+    Bag C: 2 from Ashby by Lark to Brook by Meteor to Derby
+    Not in any bag: 1
+    """)
+}
+
+test "a win is compared with the fewest bags" {
+  play(14, """
+    > check
+    Your plan can still win, with 6 bags in all.
+    > bag 7 g l e
+    Bag A: 7 from Goole by Lark to Eling
+    > bag 3 d m b p e
+    Bag B: 3 from Derby by Meteor to Brook by Pilot to Eling
+    > bag 1 2 d o f
+    Bag C: 1 2 from Derby by Owl to Fleet
+    > bag 4 f o g v a
+    Bag D: 4 from Fleet by Owl to Goole by Vixen to Ashby
+    > bag 6 g s b
+    Bag E: 6 from Goole by Swift to Brook
+    > bag 1 f s a
+    Bag F: 1 from Fleet by Swift to Ashby
+    > bag 2 5 f v b
+    Bag G: 2 5 from Fleet by Vixen to Brook
+    > run
+    Letter 1, Derby to Ashby by 01:15: on time
+      23:10 Derby, in bag C on the Owl
+      23:25 Fleet, sorted
+      00:35 Fleet, in bag F on the Swift
+      01:15 Ashby, delivered
+    Letter 2, Derby to Brook by 02:15: on time
+      23:10 Derby, in bag C on the Owl
+      23:25 Fleet, sorted
+      00:50 Fleet, in bag G on the Vixen
+      02:05 Brook, delivered
+    Letter 3, Derby to Eling by 00:15: on time
+      22:05 Derby, in bag B on the Meteor
+      22:55 Brook, relayed
+      23:40 Brook, in bag B on the Pilot
+      00:05 Eling, delivered
+    Letter 4, Fleet to Ashby by 01:45: on time
+      23:25 Fleet, in bag D on the Owl
+      23:40 Goole, relayed
+      00:25 Goole, in bag D on the Vixen
+      01:40 Ashby, delivered
+    Letter 5, Fleet to Brook by 02:15: on time
+      00:50 Fleet, in bag G on the Vixen
+      02:05 Brook, delivered
+    Letter 6, Goole to Brook by 01:45: on time
+      00:15 Goole, in bag E on the Swift
+      01:35 Brook, delivered
+    Letter 7, Goole to Eling by 22:00: on time
+      21:35 Goole, in bag A on the Lark
+      21:55 Eling, delivered
+
+    Every letter is on time! You used 7 bags, and the postmaster used 6.
+    Type "next" for another night.
+    """)
+}
+
+test "a bag is changed, and bad changes are refused" {
+  play(3, """
+    > bag 1 a l b
+    Bag A: 1 from Ashby by Lark to Brook
+    > put 3, 2 a
+    Bag A: 1 2 3 from Ashby by Lark to Brook
+    > put 1 in A
+    Bag A: 1 2 3 from Ashby by Lark to Brook
+    > put 4 9 in A
+    There's no letter 9 tonight.
+    > put 4 in Z
+    There's no bag "Z" in the plan.
+    > put 1 to 3 in A
+    Try it like this: put 2 3 in A
+    > put A
+    Try it like this: put 2 3 in A
+    > take 2 in A
+    Try it like this: take 2 from A
+    > take 2 4 from A
+    Letter 4 isn't in bag A.
+    > take 2 from A
+    Bag A: 1 3 from Ashby by Lark to Brook
+    > plan
+    Bag A: 1 3 from Ashby by Lark to Brook
+    Not in any bag: 2 4
+    > take 3 1 A
+    Scrapped bag A.
+    > plan
+    Not in any bag: 1 2 3 4
+    > check 1
+    Try it like this: check
+    """)
+}
+
+test "a plan that has gone wrong may yet win with a miss" {
+  play(1, """
+    > bag 1 a l c
+    Bag A: 1 from Ashby by Lark to Crewe
+    > bag 2 a l b
+    Bag B: 2 from Ashby by Lark to Brook
+    > bag 3 b o a
+    Bag C: 3 from Brook by Owl to Ashby
+    > check
+    Your plan has gone wrong. The postmaster would scrap 1 bag.
+    > hint
+    The postmaster would say: scrap B
+    > put 2 in A
+    Bag A: 1 2 from Ashby by Lark to Crewe
+    > check
+    Your plan needs no help. Type "run".
+    > run
+    Letter 1, Ashby to Crewe by 23:00: on time
+      22:00 Ashby, in bag A on the Lark
+      22:40 Crewe, delivered
+    Letter 2, Ashby to Crewe by 22:45: on time
+      22:00 Ashby, in bag A on the Lark
+      22:00 MISSED the Lark at Ashby (bag B):
+            at 21:50 the letter was in bag A on the hook at Ashby
+      22:40 Crewe, delivered
+    Letter 3, Brook to Ashby by 23:30: on time
+      23:10 Brook, in bag C on the Owl
+      23:30 Ashby, delivered
+
+    Every letter is on time! You used 3 bags, and the postmaster used 2.
+    Type "next" for another night.
+    """)
+}
+
+test "a long route counts, and its copy is scrapped" {
+  play(1016, """
+    > bag 4 e o h m d
+    Bag A: 4 from Eling by Owl to Hythe by Meteor to Derby
+    > bag 4 5 8 d p g w e v b
+    Bag B: 4 5 8 from Derby by Pilot to Goole by Wraith to Eling by Vixen to Brook
+    > check
+    Your plan can still win, with 8 bags in all.
+    > bag 4 e o h m d
+    Bag C: 4 from Eling by Owl to Hythe by Meteor to Derby
+    > check
+    Your plan has gone wrong. The postmaster would scrap 1 bag.
+    > hint
+    The postmaster would say: scrap C
+    """)
+}
