@@ -20,3 +20,7 @@ test "$(grep -c '^NIGHT' out)" = 2001
 
 # A player comes back to a night by its number, so its map, trains and letters mustn't change.
 test "$(grep '^  ' out | cksum)" = '895592182 2118574'
+
+# The largest plan can be checked too.
+{ yes 'bag 1 a l c' | head -n 100000; echo check; } | "$PROGRAM" > out
+grep -q 'would scrap 99,999 bags' out
