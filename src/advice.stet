@@ -2,7 +2,7 @@
 // offered once it has been run through the night.
 import ./chart { Chart }
 import ./finish
-import ./night
+import ./night { met_deadline }
 import ./puzzle { Puzzle }
 import ./railway { Bag }
 import ./salvage
@@ -13,6 +13,14 @@ pub type Advice =
   | scrap(positions: List<Size>)  // There's no finish unless these go.
 
 pub fn advise(tonight: Puzzle, plan: [Bag]) -> Advice {
+  // A plan needs no help exactly if it gets each letter there in time.
+  claim if night.run(tonight.network.offices, plan) returns ran {
+    (result is :needs_no_help)
+      == every letter in tonight.letters { met_deadline(ran.trips, letter) }
+  }
+
+  claim if result is :can_win(bags) { is_finish(tonight, plan, bags) }
+
   if night.run(tonight.network.offices, plan).is_won(tonight.letters) { return :needs_no_help }
 
   chart = Chart.new(tonight)
@@ -28,12 +36,27 @@ pub fn advise(tonight: Puzzle, plan: [Bag]) -> Advice {
 pub fn fewest_bags(tonight: Puzzle) -> Size { checked_finish(tonight, Chart.new(tonight), []).size }
 
 fn checked_finish(tonight: Puzzle, chart: Chart, plan: [Bag]) -> List<Bag> {
+  claim is_finish(tonight, plan, result)
+
   bags = finish.best_finish(chart, plan) else panic("a plan with nothing to scrap has a finish")
   if not is_finish(tonight, plan, bags) { panic("routes that fit together finish the plan") }
   bags
 }
 
 fn is_finish(tonight: Puzzle, plan: [Bag], bags: [Bag]) -> Bool {
+  // A finish undoes nothing that the player has done, and has only tonight's letters and trains.
+  claim if result { only_adds_to(plan, bags) }
+  claim if result {
+    every bag in bags { bag.belongs_to(tonight.network, tonight.letters) }
+  }
+
+  // It gets each letter there in time, and none of them misses a train.
+  claim if result and night.run(tonight.network.offices, bags) returns ran {
+    every letter in tonight.letters {
+      met_deadline(ran.trips, letter) and ran.misses_of(letter).is_empty()
+    }
+  }
+
   if bags.size < plan.size { return false }
   for position, mine in plan {
     full = bags[position]
@@ -45,4 +68,11 @@ fn is_finish(tonight: Puzzle, plan: [Bag], bags: [Bag]) -> Bool {
   outcome = night.run(tonight.network.offices, bags)
   puzzle.solves(tonight.network, tonight.letters, bags)
     and tonight.letters.all(letter => outcome.misses_of(letter).is_empty())
+}
+
+spec fn only_adds_to(plan: [Bag], bags: [Bag]) -> Bool {
+  plan.size <= bags.size and every position, mine in plan {
+    bags[position].rides == mine.rides
+      and every letter in mine.letters { bags[position].letters.has(letter) }
+  }
 }

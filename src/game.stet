@@ -83,6 +83,9 @@ pub fn Game.answer(edit self, line: Str) -> Reply {
 }
 
 fn Game.obey(edit self, command: Command, words: [Text]) -> Reply {
+  // A line that's refused changes nothing, and nor does `check`.
+  claim if fails or command == :check { identical(self, old self) }
+
   :say(match (command, words) {
     (:bag, _) => @add_bag(words)
     (:put, _) => @put_in(words)
@@ -101,7 +104,7 @@ fn Game.obey(edit self, command: Command, words: [Text]) -> Reply {
     (:night, [number]) => @go_to(number.to_int())
     (:help, _) => help()
     (:quit, []) => return :goodbye
-    else => command.reminder()
+    else => fail Refusal { message: command.reminder() }
   })
 }
 
@@ -150,6 +153,16 @@ fn Game.parse_change(
 }
 
 fn Game.refill(edit self, position: Size, letters: [Letter]) -> Text {
+  proved require every letter in letters { @tonight.letters.has(letter) }
+
+  // The bag keeps its label, its rides and its place, and no other bag changes.
+  claim @plan.size == (old @plan).size
+  claim every at, bag in old @plan {
+    @plan[at].label == bag.label
+      and @plan[at].rides == bag.rides
+      and @plan[at].letters == if at == position { letters } else { bag.letters[..] }
+  }
+
   if @plan[position].letters != letters { @has_hinted = false }
   @plan[position].letters = letters
   describe(@plan[position])
@@ -212,6 +225,11 @@ fn Game.run(self) -> Text {
 }
 
 fn Game.check(self) -> Text {
+  // The player is told that the plan can still win only if the postmaster has a finish for it.
+  claim if advice.advise(@tonight, @plan) returns given {
+    result.ends_with(" in all.") == (given is :can_win(_))
+  }
+
   match advice.advise(@tonight, @plan) {
     :needs_no_help => no_help
     :can_win(finish) => "Your plan can still win, with {count_bags(finish.size)} in all."

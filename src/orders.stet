@@ -36,6 +36,10 @@ pub fn parse_bag(network: Network, post: [Letter], label: Str, words: [Text]) ->
 
 // Returns the letters in the order that they're given. A repeat counts once.
 pub fn parse_letters(post: [Letter], words: [Text]) -> List<Letter> {
+  claim if succeeds {
+    every letter in result { post.has(letter) }
+  }
+
   var letters = List<Letter>()
   for word in words {
     letter = post.first_where(each => word.to_int() == each.number)
