@@ -45,7 +45,24 @@ The report has each letter's journey, and shows why this plan isn't the answer:
       23:00 MISSED the Meteor at Brook (bag C):
             bag B was on the hook at 22:50
 
-Then `scrap B` takes a bag out of the plan, `at 22:55` shows where each letter would be, `board Brook` lists a station's trains, and `hint` asks the postmaster. `help` has all the commands.
+Then `scrap B C` takes bags out of the plan, and `put 3 in A` and `take 3 from A` change a bag's letters. `at 22:55` shows where each letter would be, and `board Brook` lists a station's trains. `help` has all the commands.
+
+## Asking the postmaster
+He works from your plan. A *finish* of it only adds bags, or letters to your bags, and wins with no missed connection. `check` says how few bags a finish needs, or else how few you'd have to scrap. `hint` gives the next step: first a clue, and then the line to type. Bags that have to go are named at once. To go on with the plan above:
+
+    > check
+    Your plan has gone wrong. The postmaster would scrap 1 bag.
+    > hint
+    The postmaster would say: scrap C
+    > scrap C
+    Scrapped bag C.
+    > hint
+    Bag A should hold more.
+    Ask again for its letters.
+    > hint
+    The postmaster would say: put 3 in A
+
+After a win, his count is the fewest bags that can win the night.
 
 ## How sure it is
 **Proved,** for any plan (src/night.stet):
@@ -57,19 +74,24 @@ Then `scrap B` takes a bag out of the plan, `at 22:55` shows where each letter w
 - A letter either makes each ride that the plan has for it, or misses it, and never both. It misses one only if it wasn't there to be hung, or another bag had the hook. A bag is carried past its drop only if another was dropped there.
 - A letter's list of missed trains has every one that it was due on and didn't make, and no others.
 
-**Proved,** of the game (src/game.stet and src/report.stet):
+**Proved,** of the game (src/game.stet, src/advice.stet and src/report.stet):
 - Whatever you type, your plan has only tonight's letters, and rides from tonight's timetable.
 - A letter's verdict reads "on time" exactly if it was delivered by its deadline. Otherwise it says how late the letter was, or where it ended up.
 - `run` ends by offering the next night exactly if every letter was on time.
+- A `bag`, `put`, `take` or `scrap` that's refused changes nothing, and nor does `check`.
+- The postmaster finds that a plan needs no help exactly if it gets every letter there on time. That `check` and `hint` then say so is only tested.
 
 The proofs stop there, and don't rule out a panic. They cover how a letter's place, missed trains and verdict are worked out. That `at` and `run` print those for every letter, and for your plan, is only tested. So is the rest of the text, including the wording of a place or a time, and the count of letters on time.
 
 **Checked on every call:**
 - Before a night is shown, the postmaster's own plan is run on its timetable, and has to win. It's proved that no night can skip that check, and that a plan which passes it delivers every letter on time, by that night's trains.
 - Before an invented night is shown, a search has to find that it can't be won without a shared bag, or without a letter setting off away from its address. That covers routes of up to three rides, and on about one night in 450, longer ones avoid the wrong way. The search isn't proved. It's tested against a separate player who tries every way, on nights 6 to 500 and on random ones.
+- Before `check` counts the bags that your plan can still win with, the finish is run through the night. It's proved that this can't be skipped, and that a finish which passes keeps your bags' rides and letters, uses only tonight's trains, and delivers every letter on time with no missed train.
 
 **Only tested:**
+- That a finish has the fewest bags, that you're told to scrap only if there's none, which bags those are, and that following the hints wins. The searches (src/finish.stet and src/salvage.stet) are compared with a model that lists every win, on 90 nights with plans of up to 100 bags. So is each step of following the hints, on 40 nights.
+- That a reply takes under a second with 100 bags, on six of the hardest nights among the first 1,500,000. The searches have no time limit. The slowest plan that was found, by seeking slow ones on such nights, took about a quarter of a second.
 - What `run` and `at` print, which of two bags gets a hook in a tie, and which gets a net. Those are compared with a separate minute-by-minute model, on 2,000 random plans and on 300 that are typed into the game.
 - That the search for a new night ends, and that a number keeps its night, on the first 2,000 nights.
 - That an order is refused if its "to" or "from" goes against how it would be read, with any two small words put anywhere in two orders.
-- That an order is otherwise read as it was meant, the other commands, the map, the timetable and the hints, by examples.
+- That an order is otherwise read as it was meant, the other commands, the map and the timetable, by examples.
