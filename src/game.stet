@@ -149,7 +149,7 @@ fn Game.parse_change(
   }
 
   letters = orders.parse_letters(@tonight.letters, words[..count])
-  (letters, @find_bag(label))
+  (letters, @plan.find_where(bag => bag.is_called(label)) else fail no_such_bag(label))
 }
 
 fn Game.refill(edit self, position: Size, letters: [Letter]) -> Text {
@@ -168,16 +168,19 @@ fn Game.refill(edit self, position: Size, letters: [Letter]) -> Text {
   describe(@plan[position])
 }
 
-fn Game.scrap(edit self, labels: [Text]) -> Text {
-  scrapped = Set.of(labels.map(label => @plan[@find_bag(label)].label))
+fn Game.scrap(edit self, words: [Text]) -> Text {
+  known = Set.of(@plan.map(bag => bag.label))
+  labels = words.map(word => word.upper_ascii())
+  if labels.first_where(label => not known.has(label)) is some(label) { fail no_such_bag(label) }
+
+  scrapped = Set.of(labels)
   @plan.retain(bag => not scrapped.has(bag.label))
   @has_hinted = false
   scrapped.map(label => "Scrapped bag {label}.").join("\n")
 }
 
-fn Game.find_bag(self, label: Str) -> Size {
-  @plan.find_where(bag => bag.is_called(label))
-    else fail Refusal { message: "There's no bag {orders.quote(label.upper_ascii())} in the plan." }
+fn no_such_bag(label: Str) -> Refusal {
+  Refusal { message: "There's no bag {orders.quote(label.upper_ascii())} in the plan." }
 }
 
 fn Game.clear(edit self) -> Text {

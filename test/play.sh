@@ -21,6 +21,9 @@ test "$(grep -c '^NIGHT' out)" = 2001
 # A player comes back to a night by its number, so its map, trains and letters mustn't change.
 test "$(grep '^  ' out | cksum)" = '895592182 2118574'
 
-# The largest plan can be checked too.
-{ yes 'bag 1 a l c' | head -n 100000; echo check; } | "$PROGRAM" > out
+# The postmaster helps with a huge plan too, and his line is as quick to obey.
+yes 'bag 1 a l c' | head -n 100000 > bags
+{ cat bags; echo check; echo hint; } | "$PROGRAM" > out
 grep -q 'would scrap 99,999 bags' out
+sed -n 's/^The postmaster would say: //p' out | cat bags - | timeout 10 "$PROGRAM" > scrapped
+test "$(grep -c '^Scrapped bag' scrapped)" = 99999
