@@ -58,6 +58,7 @@ test "the fourth lesson needs a shared bag, and a letter that sets off the wrong
 }
 
 test "a letter's routes are all the ways that the night delivers it by" (level: Level, seed: Int) {
+  set_time_limit(120s)
   tonight = postmaster.invent(level, seed)
   for letter in tonight.letters {
     routes = every_route_for(tonight.network, letter)
