@@ -1,18 +1,20 @@
 # Notes
 
 ## Open questions about the spec
-None.
+- Should a delay be allowed to make the night impossible? The ticket for `delay` doesn't say, and `delay Lark 6` on night 1 would. SPEC.md says that each timetable can be won, as do rules 5 and 7, so for now such a delay is refused.
 
 ## Rules that must always hold
 1. A hook holds one bag at a time, and a train drops one bag at a time.
 2. No bag leaves a station before it has arrived there.
 3. Every letter is always in exactly one place.
 4. A letter changes bags only at a sorting office.
-5. Every night that I'm given can be won: all of its letters can be delivered on time.
+5. Every night that I'm given can be won, whichever trains are late: all of its letters can be delivered on time.
 6. I'm told that I've won only if every letter reached its address by its deadline, and I'm told of every connection that was missed.
 7. From any plan, typing what the postmaster would say, again and again, wins the night.
 8. I'm told that my plan can still win only if it can, and to scrap bags only if it has no finish.
 9. No winning plan has fewer bags than the postmaster's count.
+10. Every command goes by the same timetable. No bag rides a late train at its old times.
+11. A delay changes only that train's times. The other trains, the letters and their deadlines stay as they were.
 
 ## Other rules
 - Each station has one hook, and a bag occupies it for ten minutes, ending as its train passes. A dropped bag lands in a net, and doesn't need the hook.
@@ -28,17 +30,17 @@ None.
 - A bag that changes trains isn't opened or delivered at that station. So a letter may pass its address in a sealed bag, and come back.
 - A letter that has been delivered, even by a sorting office, can't be bagged again.
 - A night is won if every letter is on time, even if some spare bag missed its train. The count of bags is just for pride.
-- The same number always gives the same night. Among routes of up to three rides, an invented night can't be won without a shared bag, or without a letter setting off away from its address. That includes routes that double back. Longer routes may avoid the wrong way, as on night 1016. A letter sets off away if its first ride leaves it more steps from its address, along the map's rows and columns.
-- Nothing is saved, and going to a night empties the plan.
+- The same number always gives the same night. Among routes of up to three rides, an invented night whose trains are on time can't be won without a shared bag, or without a letter setting off away from its address. That includes routes that double back. Longer routes may avoid the wrong way, as on night 1016. A letter sets off away if its first ride leaves it more steps from its address, along the map's rows and columns.
+- Nothing is saved, and going to a night, even the same one, empties the plan and puts every train back on time.
 - Times run from noon to noon, so `at 09:00` is the morning after.
 
 ### The postmaster's help
 - A *finish* of my plan is made only by adding bags, and adding letters to my bags. It wins with no missed connection. Its routes may be of any length, double back, or change trains sealed at a sorting office. A *best* finish has the fewest bags.
 - `check` changes nothing. It says that my plan needs no help if it wins, even with a miss. Otherwise it counts the bags of a best finish, or if there's none, the bags to scrap.
 - The bags to scrap are the fewest whose loss leaves a plan with a finish. Between two such choices, the oldest bag on which they differ is kept. `hint` names them at once, oldest first.
-- If there's a finish, `hint` takes a best one, which is always the same for the same night and plan. Of its bags that I lack or haven't filled, it picks the one that's hung first, with ties by the station's name.
-- The first hint gives a new bag's station and letters, or says which bag of mine should hold more. The second gives the line to type, and repeats until the plan changes. Then hints begin afresh.
-- After a win, the postmaster's count is the fewest bags that can win the night.
+- If there's a finish, `hint` takes a best one, which is always the same for the same night, delays and plan. Of its bags that I lack or haven't filled, it picks the one that's hung first, with ties by the station's name.
+- The first hint gives a new bag's station and letters, or says which bag of mine should hold more. The second gives the line to type, and repeats until the plan or a train's times change. Then hints begin afresh.
+- After a win, the postmaster's count is the fewest bags that can win the night, with its trains as they now run.
 - Each reply takes under a second, on any night, with 100 bags in the plan.
 
 ### Changing a plan
@@ -47,3 +49,10 @@ None.
 - `put 2 3` and `put 2 in` lack a bag, and get the example. But labels run on to IN and FROM, and while the plan has such a bag, that last word is its label.
 - `scrap` replies with a line for each label, as typed. A repeat counts once, and the first unknown label is refused.
 - A refused line changes nothing.
+
+### Late trains
+- `delay Owl 15` makes the Owl pass each station 15 minutes later than in the night's own timetable. A new delay replaces that train's old one, and several trains may be late at once. `clear` leaves them late.
+- The minutes are from 0 to 60, in digits alone. `+5` gets the example, since delays don't add up.
+- Each bag keeps its label, its letters, its trains and stations, and its place in ties. `show` keeps its trains in the same order.
+- `delay` refuses a line for its form or its minutes first, then for a train that's unknown or isn't running, and last if no plan at all could win with the new times. Spoiling just my own plan is allowed.
+- That last refusal reads `No plan could win the night with the Lark running 6 minutes late.` Even `delay Owl 0` gets it, if another late train needs the Owl to wait.
