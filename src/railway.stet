@@ -4,6 +4,9 @@ import ./clock { Minute }
 // How long a bag hangs on the hook before its train passes.
 pub const hook_minutes = 10
 
+// How many minutes late a train may run.
+pub type Delay = Int where 0 <= it <= 60
+
 // No two names begin with the same letter, so that the player can type just that.
 pub table Station | title: Str {
   ashby           | "Ashby"
@@ -66,12 +69,24 @@ pub fn Network.ride(self, train: Train, from: Station, to: Station) -> Ride {
       and @runs(result)
   }
 
-  service = @services.first_where(each => each.train == train) else fail NoRide.not_running(train)
+  service = @service_of(train)
   start = service.pass_at(from) else fail NoRide.not_passing(train, from)
   end = service.pass_at(to) else fail NoRide.not_passing(train, to)
   if start.time >= end.time { fail NoRide.wrong_order(train, from, to) }
 
   Ride { train, from: start, to: end }
+}
+
+pub fn Network.service_of(self, train: Train) -> Service {
+  @services.first_where(each => each.train == train) else fail NoRide.not_running(train)
+}
+
+// Returns the network with this run in place of its train's old one.
+pub fn Network.with_service(self, changed: Service) -> Network {
+  Network {
+    ..self,
+    services: @services.map(each => if each.train == changed.train { changed } else { each }),
+  }
 }
 
 // The timetable has this train passing both stations at those times.
@@ -109,6 +124,10 @@ pub fn Service.pass_at(self, station: Station) -> Pass? {
   @passes.first_where(pass => pass.station == station)
 }
 
+pub fn Service.late_by(self, minutes: Delay) -> Service {
+  Service { train: @train, passes: @passes.map(pass => Pass { ..pass, time: pass.time + minutes }) }
+}
+
 pub fn Service.rides(self) -> List<Ride> {
   var rides = List<Ride>()
   for index, from in @passes {
@@ -127,6 +146,15 @@ pub fn Ride.shares_hook_with(self, other: Ride) -> Bool {
 
 pub fn Ride.shares_drop_with(self, other: Ride) -> Bool {
   @train == other.train and @to.station == other.to.station
+}
+
+// Returns the same order, with its rides' times read from this timetable.
+pub fn Bag.retimed(self, network: Network) -> Bag {
+  rides = @rides.map(ride => network.ride(ride.train, ride.from.station, ride.to.station)) catch _ {
+    panic("a late train passes the same stations")
+  }
+
+  Bag { ..self, rides }
 }
 
 pub fn Bag.is_called(self, word: Str) -> Bool { @label.equals_no_case_ascii(word) }

@@ -36,3 +36,20 @@ test "distance counts steps along rows and columns" {
   expect [Station.ashby, :brook, :crewe, :derby].map(to => network.distance(:crewe, to))
     == [2, 1, 0, 2]
 }
+
+test "a late train keeps its place in the timetable, and may run past midnight" {
+  network = sample.network()
+  var expected = copy network
+  expected.services[0] = service(:lark, [(:ashby, 23, 41), (:brook, 0, 1), (:crewe, 0, 21)])
+  expect network.with_service(network.service_of(:lark).late_by(41)) == expected
+  expect network.service_of(:swift) fails :not_running(:swift)
+}
+
+test "a bag takes its late train's new times, even if it then misses its next train" {
+  network = sample.network()
+  late = network.with_service(network.service_of(:lark).late_by(60))
+  bag = sample.bag("A", [1, 2], :ashby, [(:lark, :crewe), (:owl, :derby)])
+  first = service(:lark, [(:ashby, 0, 0), (:crewe, 0, 40)]).rides()[0]
+  expect bag.retimed(late) == Bag { ..bag, rides: [first, bag.rides[1]] }
+  expect bag.retimed(late).retimed(network) == bag
+}
