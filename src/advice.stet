@@ -4,7 +4,7 @@ import ./chart { Chart }
 import ./finish
 import ./night { met_deadline }
 import ./puzzle { Puzzle }
-import ./railway { Bag }
+import ./railway { Bag, Network }
 import ./salvage
 
 pub type Advice =
@@ -23,7 +23,7 @@ pub fn advise(tonight: Puzzle, plan: [Bag]) -> Advice {
 
   if night.run(tonight.network.offices, plan).is_won(tonight.letters) { return :needs_no_help }
 
-  chart = Chart.new(tonight)
+  chart = Chart.new(tonight.network, tonight.letters)
   positions = salvage.bags_to_scrap(chart, plan)
   if positions.is_empty() {
     :can_win(checked_finish(tonight, chart, plan))
@@ -33,7 +33,16 @@ pub fn advise(tonight: Puzzle, plan: [Bag]) -> Advice {
 }
 
 // A win with a miss needs no fewer, since it would still win without whatever was left behind.
-pub fn fewest_bags(tonight: Puzzle) -> Size { checked_finish(tonight, Chart.new(tonight), []).size }
+pub fn fewest_bags(tonight: Puzzle) -> Size {
+  checked_finish(tonight, Chart.new(tonight.network, tonight.letters), []).size
+}
+
+// Returns the same night on another timetable, or none if no plan could win it there.
+pub fn rescheduled(tonight: Puzzle, network: Network) -> Puzzle? {
+  solution = try finish.best_finish(Chart.new(network, tonight.letters), [])
+  Puzzle.checked(tonight.title, tonight.briefing, network, tonight.letters, solution)
+    else panic("routes that fit together win the night")
+}
 
 fn checked_finish(tonight: Puzzle, chart: Chart, plan: [Bag]) -> List<Bag> {
   claim is_finish(tonight, plan, result)

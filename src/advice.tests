@@ -1,5 +1,7 @@
 import ./lessons
 import ./orders
+import ./player
+import ./railway { Train }
 
 fn finishes(plan: [Str], bags: [Str]) -> Bool {
   tonight = lessons.lesson(1) else panic("there's a first lesson")
@@ -20,4 +22,36 @@ test "the check refuses a finish that loses, misses a train, or undoes any of th
   expect not finishes(["1 3 a l c"], win)
   expect not finishes(["1 a l b"], win)
   expect not finishes(["1 a l c", "3 b o a", "2 a l c"], win)
+}
+
+fn with_late_train(tonight: Puzzle, train: Train, minutes: Int) -> Network {
+  tonight.network.with_service(tonight.network.service_of(train).late_by(minutes))
+}
+
+test "a night is rescheduled only while its letters can make their deadlines" {
+  tonight = lessons.lesson(1) else panic("there's a first lesson")
+  network = with_late_train(tonight, :lark, 5)
+  late = rescheduled(tonight, network) else panic("letter 2 has five minutes to spare")
+  expect late.network == network and late.letters == tonight.letters
+  expect late.title == tonight.title and late.briefing == tonight.briefing
+  expect rescheduled(tonight, with_late_train(tonight, :lark, 6)) is none
+}
+
+test "a night isn't rescheduled if its letters can only get there one at a time" {
+  // The Lark would pass Ashby nine minutes before the Meteor, and the two letters need one each.
+  tonight = lessons.lesson(2) else panic("there's a second lesson")
+  network = with_late_train(tonight, :lark, 16)
+  expect tonight.letters.all(letter => not player.ways_alone(network, letter).is_empty())
+  expect rescheduled(tonight, network) is none
+}
+
+test "with any one delay, a lesson is rescheduled exactly if the model has a win" {
+  tonight = lessons.lesson(each(1..=lessons.count)) else panic("there's such a lesson")
+  for service in tonight.network.services {
+    for minutes in 0..=60 {
+      network = with_late_train(tonight, service.train, minutes)
+      expect (rescheduled(tonight, network) is none)
+        == player.every_win(network, tonight.letters).is_empty()
+    }
+  }
 }

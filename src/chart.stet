@@ -4,8 +4,7 @@
 // A route is known by its position in the chart, so that a search can keep the routes that are
 // still open to it in a BitSet.
 import bitset { BitSet }
-import ./puzzle { Puzzle }
-import ./railway { Bag, Letter, Ride }
+import ./railway { Bag, Letter, Network, Ride }
 import ./routes { Route }
 
 // The positions of one letter's routes.
@@ -19,11 +18,11 @@ pub type Chart {
   companions: List<BitSet> = [],            // For each route, the other letters' that fit with it.
 }
 
-pub fn Chart.new(tonight: Puzzle) -> Chart {
+pub fn Chart.new(network: Network, letters: [Letter]) -> Chart {
   var chart = Chart {}
-  for letter in tonight.letters {
+  for letter in letters {
     start = chart.routes.size
-    chart.routes.append(routes.every_route_for(tonight.network, letter))
+    chart.routes.append(routes.every_route_for(network, letter))
     chart.spans.push(Span { letter, start, end: chart.routes.size })
   }
 
@@ -31,7 +30,7 @@ pub fn Chart.new(tonight: Puzzle) -> Chart {
     for stage in route.stages { chart.takers.get_or_insert(stage, BitSet()).add(position) }
   }
 
-  for ride in tonight.network.services.flat_map(service => service.rides()) {
+  for ride in network.services.flat_map(service => service.rides()) {
     var rivals = BitSet()
     for stage, takers in chart.takers {
       if routes.clash([ride], stage) { rivals.add_all(takers) }

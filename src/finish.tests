@@ -5,7 +5,7 @@ test "a best finish is one of the model's, and there's none only if the model ha
   set_time_limit(120s)
   number = each(1..=90)
   model = Oracle.new(oracle.sample_night(number))
-  chart = Chart.new(model.tonight)
+  chart = Chart.new(model.tonight.network, model.tonight.letters)
   var rng = random.new(number)
   for round in 0..40 {
     plan = model.random_plan(edit rng, round % 8)

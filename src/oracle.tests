@@ -15,7 +15,7 @@ pub type Oracle {
 
 pub fn Oracle.new(tonight: Puzzle) -> Oracle {
   ways_alone = tonight.letters.map(letter => player.ways_alone(tonight.network, letter))
-  Oracle { tonight, wins: player.every_win(tonight), ways_alone }
+  Oracle { tonight, wins: player.every_win(tonight.network, tonight.letters), ways_alone }
 }
 
 // Returns a lesson, or else a night of any level.

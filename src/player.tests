@@ -109,15 +109,14 @@ pub fn wins_cleanly(offices: [Station], plan: [Bag], letters: [Letter]) -> Bool 
 }
 
 // Returns every plan that wins with no missed connection, each in just one order of its bags.
-pub fn every_win(tonight: Puzzle) -> List<List<Bag>> {
-  choices =
-    tonight.letters.map(letter => Choice { letter, ways: ways_alone(tonight.network, letter) })
+pub fn every_win(network: Network, letters: [Letter]) -> List<List<Bag>> {
+  choices = letters.map(letter => Choice { letter, ways: ways_alone(network, letter) })
   var wins: List<List<Bag>> = [[]], sent = List<Letter>()
   for Choice { letter, ways } in choices.sorted_by(choice => choice.ways.size) {
     sent.push(letter)
     wins = wins.flat_map(plan => ways.filter_map(way => {
       bags = with_letter(plan, letter, way)
-      if wins_cleanly(tonight.network.offices, bags, sent) { bags } else { none }
+      if wins_cleanly(network.offices, bags, sent) { bags } else { none }
     }))
   }
 
