@@ -7,7 +7,7 @@ import ./orders { Refusal }
 import ./posters
 import ./postmaster { Level }
 import ./puzzle { Puzzle }
-import ./railway { Bag, Letter }
+import ./railway { Bag, Delay, Letter, Network }
 import ./report
 
 pub type NightNumber = Int where it >= 1
@@ -16,10 +16,11 @@ pub type Reply = say(Text) | nothing | goodbye
 
 pub type Game {
   number: NightNumber,
-  tonight: Puzzle,
+  tonight: Puzzle,         // Its trains are as they now run, and every command goes by them.
+  own_timetable: Network,  // Delays are counted from this.
   plan: List<Bag> = [],
   bags_made: Size = 0,       // Labels aren't used again after a bag is scrapped.
-  has_hinted: Bool = false,  // The first hint has been given since the plan last changed.
+  has_hinted: Bool = false,  // The first hint has been given since the plan or a train changed.
 }
   // Whatever the player types, the plan has only tonight's letters and tonight's trains.
   claim every bag in @plan { bag.belongs_to(@tonight.network, @tonight.letters) }
@@ -37,6 +38,7 @@ table Command | usage: Str                            | purpose: Str {
   show        | "show"                                | "show the map, trains and letters"
   check       | "check"                               | "ask whether your plan can still win"
   hint        | "hint"                                | "ask the postmaster"
+  delay       | "delay Owl 15"                        | "make a train run 0 to 60 minutes late"
   next        | "next"                                | "go on to the next night"
   night       | "night 3"                             | "go to any night"
   help        | "help"                                | "show this page"
@@ -58,10 +60,8 @@ const rules = """
 const no_help = "Your plan needs no help. Type \"run\"."
 
 pub fn Game.new(number: NightNumber) -> Game {
-  Game {
-    number,
-    tonight: lessons.lesson(number) else postmaster.invent(level(number), seed: number),
-  }
+  tonight = lessons.lesson(number) else postmaster.invent(level(number), seed: number)
+  Game { number, tonight, own_timetable: tonight.network }
 }
 
 table level(number: NightNumber) -> Level {
@@ -100,6 +100,7 @@ fn Game.obey(edit self, command: Command, words: [Text]) -> Reply {
     (:show, []) => @opening()
     (:check, []) => @check()
     (:hint, []) => @hint()
+    (:delay, [name, word]) if parse_delay(word) is some(minutes) => @delay(name, minutes)
     (:next, []) => @go_to(@number.checked_add(1))
     (:night, [number]) => @go_to(number.to_int())
     (:help, _) => help()
@@ -274,6 +275,24 @@ fn next_step(plan: [Bag], finish: [Bag]) -> (Text, Text) {
 }
 
 fn would_say(line: Str) -> Text { "The postmaster would say: {line}" }
+
+fn parse_delay(word: Str) -> Delay? { Delay.of(try word.parse_digits(10)) }
+
+fn Game.delay(edit self, name: Str, minutes: Delay) -> Text {
+  own = orders.parse_service(@own_timetable, name)
+  lateness = if minutes == 0 { "on time" } else { "{minutes.with_noun("minute", "minutes")} late" }
+  network = @tonight.network.with_service(own.late_by(minutes))
+  if network != @tonight.network {
+    tonight = advice.rescheduled(@tonight, network) else fail Refusal {
+      message: "No plan could win the night with the {own.train.title} running {lateness}.",
+    }
+
+    plan = @plan.map(bag => bag.retimed(network))
+    self = Game { ..self, tonight, plan, has_hinted: false }
+  }
+
+  "The {own.train.title} is running {lateness}."
+}
 
 fn Game.go_to(edit self, number: Int?) -> Text {
   if number is some(given) and NightNumber.of(given) is some(chosen) {

@@ -367,3 +367,78 @@ test "each of the first invented nights needs a wrong way and a shared bag" {
   tonight = Game.new(each(lessons.count + 1..=500)).tonight
   expect not player.can_win(tonight, each(:never_sets_off_away, :never_shares_a_bag))
 }
+
+test "a new delay replaces the train's old one, and leaves the other trains and the letters" {
+  var game = Game.new(2)
+  before = copy game
+  expect game.said("delay Nomad 60") == "The Nomad is running 60 minutes late."
+  expect game.said("delay l 15") == "The Lark is running 15 minutes late."
+  expect game.said("DELAY NO 1") == "The Nomad is running 1 minute late."
+
+  var expected = copy before.tonight.network
+  expected.services[0] = service(:lark, [(:ashby, 22, 15), (:brook, 22, 35), (:crewe, 22, 55)])
+  expected.services[2] = service(:nomad, [(:brook, 22, 26), (:derby, 22, 46)])
+  expect game.tonight.network == expected and game.tonight.letters == before.tonight.letters
+  expect game.said("delay Lark 0") == "The Lark is running on time."
+  _ = game.said("delay Nomad 0")
+  expect game.said("show") == before.opening()
+}
+
+test "a delay keeps each bag's label and its place in a tie" {
+  var game = Game.new(1)
+  game.enter(["bag 3 b o a", "bag 2 a l b", "bag 1 a l c", "scrap A"])
+  listed = game.said("plan")
+  _ = game.said("delay Lark 3")
+  expect game.said("plan") == listed
+  expect game.said("run")
+    .contains("22:03 MISSED the Lark at Ashby (bag C):\n        bag B was on the hook at 21:53")
+  expect game.said("bag 3 b o a").starts_with("Bag D:")
+}
+
+test "clear leaves a train late, and going to a night doesn't" {
+  var game = Game.new(1)
+  game.enter(["delay Lark 5", "bag 1 a l c", "clear"])
+  expect game.said("board Ashby").contains("22:05 Lark")
+  _ = game.said(each("night 1", "night 2", "next"))
+  expect game == Game.new(game.number)
+}
+
+test "delay refuses a form, then a train, then a night that can't be won, and changes nothing" {
+  var game = Game.new(1)
+  game.enter(["bag 1 a l c", "delay Lark 2", "hint"])
+  before = copy game
+  name = each("Lark", "Zephyr", "Raven")
+  for minutes in ["", "5 5", "61", "-1", "+5", "2.5", "five", "99999999999999999999"] {
+    expect game.said("delay {name} {minutes}") == "Try it like this: delay Owl 15"
+  }
+
+  expect game.said("delay Zephyr 5") == "There's no train called \"zephyr\"."
+  expect game.said("delay r 0") == "The Raven isn't running tonight."
+  expect game.said("delay Lark 6")
+    == "No plan could win the night with the Lark running 6 minutes late."
+  expect game == before
+}
+
+test "a train can't be put back on time while a late train needs it to wait" {
+  var game = Game.new(2)
+  game.enter(["delay Owl 5", "delay Meteor 10", "delay Lark 25"])
+  before = copy game
+  expect game.said("delay Owl 0") == "No plan could win the night with the Owl running on time."
+  expect game == before
+}
+
+test "hints begin afresh exactly when a train's times change, even if no bag is on it" {
+  var game = Game.new(1)
+  game.enter(["bag 1 a l c", "delay Lark 5", "hint"])
+  for line in ["delay Lark 5", "delay Owl 0", "delay Lark 6", "delay Lark 61"] {
+    _ = game.said(line)
+    expect game.said("hint") == "The postmaster would say: put 2 in A"
+  }
+
+  _ = game.said("delay Lark 0")
+  expect game.said("hint") == fill_a
+  game.enter(["night 2", "hint", "delay Nomad 1"])
+  expect game.said("hint").contains("\nAsk again")
+}
+
+expect help().contains("\n  delay Owl 15 ")

@@ -1,6 +1,6 @@
 // Reads and writes the order for a bag, such as "1 2 from Ashby by Lark to Crewe by Owl to Derby".
 import printf
-import ./railway { Bag, Letter, Network, NoRide, Ride, Station, Train }
+import ./railway { Bag, Letter, Network, NoRide, Ride, Service, Station, Train }
 
 // A line that the game can't act on. The message is for the player.
 pub data Refusal { message: Text }
@@ -67,6 +67,11 @@ pub fn parse_station(network: Network, word: Str) -> Station {
   site = network.sites.first_where(each => is_short_for(word, each.station.title))
     else fail Refusal { message: "There's no station called {quote(word)} on tonight's map." }
   site.station
+}
+
+pub fn parse_service(network: Network, word: Str) -> Service {
+  train = parse_train(word)
+  network.service_of(train) catch e { fail Refusal { message: explain(e) } }
 }
 
 fn parse_train(word: Str) -> Train {
