@@ -278,3 +278,343 @@ test "a long route counts, and its copy is scrapped" {
     The postmaster would say: scrap C
     """)
 }
+
+test "show and run go by a late train's times" {
+  play(1, """
+    > delay Lark 5
+    The Lark is running 5 minutes late.
+    > show
+    NIGHT 1: The first bag
+    The night trains never stop. They snatch a bag from a hook at one station, and
+    drop it in a net at another. Try this, add a bag for letter 3, and type "run":
+      bag 1 2 from Ashby by Lark to Crewe
+
+      Ashby ------ Brook ------ Crewe
+
+    Trains
+      Lark    22:05 Ashby   22:25 Brook   22:45 Crewe
+      Owl     22:50 Crewe   23:10 Brook   23:30 Ashby
+
+    Letters
+      1  Ashby to Crewe by 23:00
+      2  Ashby to Crewe by 22:45
+      3  Brook to Ashby by 23:30
+    > bag 1 2 a l c
+    Bag A: 1 2 from Ashby by Lark to Crewe
+    > bag 3 b o a
+    Bag B: 3 from Brook by Owl to Ashby
+    > run
+    Letter 1, Ashby to Crewe by 23:00: on time
+      22:05 Ashby, in bag A on the Lark
+      22:45 Crewe, delivered
+    Letter 2, Ashby to Crewe by 22:45: on time
+      22:05 Ashby, in bag A on the Lark
+      22:45 Crewe, delivered
+    Letter 3, Brook to Ashby by 23:30: on time
+      23:10 Brook, in bag B on the Owl
+      23:30 Ashby, delivered
+
+    Every letter is on time! You used 2 bags, and the postmaster used 2.
+    Type "next" for another night.
+    """)
+}
+
+test "at goes by a train's latest delay" {
+  play(1, """
+    > bag 1 2 a l c
+    Bag A: 1 2 from Ashby by Lark to Crewe
+    > delay Lark 5
+    The Lark is running 5 minutes late.
+    > delay l 1
+    The Lark is running 1 minute late.
+    > at 21:50
+    At 21:50
+      Letter 1 is waiting at Ashby
+      Letter 2 is waiting at Ashby
+      Letter 3 is waiting at Brook
+    > at 22:40
+    At 22:40
+      Letter 1 is in bag A on the Lark
+      Letter 2 is in bag A on the Lark
+      Letter 3 is waiting at Brook
+    > at 22:41
+    At 22:41
+      Letter 1 is delivered, at 22:41
+      Letter 2 is delivered, at 22:41
+      Letter 3 is waiting at Brook
+    > DELAY LA 0
+    The Lark is running on time.
+    > at 21:50
+    At 21:50
+      Letter 1 is in bag A on the hook at Ashby
+      Letter 2 is in bag A on the hook at Ashby
+      Letter 3 is waiting at Brook
+    > at 22:40
+    At 22:40
+      Letter 1 is delivered, at 22:40
+      Letter 2 is delivered, at 22:40
+      Letter 3 is waiting at Brook
+    """)
+}
+
+test "a delay lets a bag make a connection that it missed" {
+  play(2, """
+    > bag 1 a m c
+    Bag A: 1 from Ashby by Meteor to Crewe
+    > bag 2 a l b n d
+    Bag B: 2 from Ashby by Lark to Brook by Nomad to Derby
+    > run
+    Letter 1, Ashby to Crewe by 23:15: on time
+      22:25 Ashby, in bag A on the Meteor
+      23:05 Crewe, delivered
+    Letter 2, Ashby to Derby by 23:15: NOT DELIVERED, sealed in bag B at Brook
+      22:00 Ashby, in bag B on the Lark
+      22:20 Brook, relayed
+      22:25 MISSED the Nomad at Brook (bag B):
+            it was due on the hook at 22:15, and landed at 22:20
+
+    On time: 1 of 2. Change the plan, and run it again.
+    > delay Nomad 5
+    The Nomad is running 5 minutes late.
+    > plan
+    Bag A: 1 from Ashby by Meteor to Crewe
+    Bag B: 2 from Ashby by Lark to Brook by Nomad to Derby
+    > check
+    Your plan needs no help. Type "run".
+    > run
+    Letter 1, Ashby to Crewe by 23:15: on time
+      22:25 Ashby, in bag A on the Meteor
+      23:05 Crewe, delivered
+    Letter 2, Ashby to Derby by 23:15: on time
+      22:00 Ashby, in bag B on the Lark
+      22:20 Brook, relayed
+      22:30 Brook, in bag B on the Nomad
+      22:50 Derby, delivered
+
+    Every letter is on time! You used 2 bags, and the postmaster used 2.
+    Type "next" for another night.
+    """)
+}
+
+test "a delay makes a bag miss a connection, and the hints put it right" {
+  play(5, """
+    > bag 2 a l b m d
+    Bag A: 2 from Ashby by Lark to Brook by Meteor to Derby
+    > bag 3 4 b l d
+    Bag B: 3 4 from Brook by Lark to Derby
+    > bag 1 a n b
+    Bag C: 1 from Ashby by Nomad to Brook
+    > bag 2 3 d o c
+    Bag D: 2 3 from Derby by Owl to Crewe
+    > check
+    Your plan needs no help. Type "run".
+    > delay Lark 10
+    The Lark is running 10 minutes late.
+    > run
+    Letter 1, Ashby to Brook by 23:00: on time
+      22:30 Ashby, in bag C on the Nomad
+      22:50 Brook, delivered
+    Letter 2, Ashby to Crewe by 00:00: NOT DELIVERED, sealed in bag A at Brook
+      22:10 Ashby, in bag A on the Lark
+      22:30 Brook, relayed
+      22:35 MISSED the Meteor at Brook (bag A):
+            it was due on the hook at 22:25, and landed at 22:30
+      23:10 MISSED the Owl at Derby (bag D):
+            at 23:00 the letter was sealed in bag A at Brook
+    Letter 3, Brook to Crewe by 00:00: on time
+      22:30 Brook, in bag B on the Lark
+      22:50 Derby, sorted
+      23:10 Derby, in bag D on the Owl
+      23:50 Crewe, delivered
+    Letter 4, Brook to Derby by 23:00: on time
+      22:30 Brook, in bag B on the Lark
+      22:50 Derby, delivered
+
+    On time: 3 of 4. Change the plan, and run it again.
+    > check
+    Your plan has gone wrong. The postmaster would scrap 2 bags.
+    > hint
+    The postmaster would say: scrap A B
+    > scrap A B
+    Scrapped bag A.
+    Scrapped bag B.
+    > hint
+    The postmaster has a bag from Ashby that holds just 2.
+    Ask again for its trains.
+    > hint
+    The postmaster would say: bag 2 from Ashby by Lark to Derby
+    > bag 2 a l d
+    Bag E: 2 from Ashby by Lark to Derby
+    > bag 3 4 b m d
+    Bag F: 3 4 from Brook by Meteor to Derby
+    > run
+    Letter 1, Ashby to Brook by 23:00: on time
+      22:30 Ashby, in bag C on the Nomad
+      22:50 Brook, delivered
+    Letter 2, Ashby to Crewe by 00:00: on time
+      22:10 Ashby, in bag E on the Lark
+      22:50 Derby, sorted
+      23:10 Derby, in bag D on the Owl
+      23:50 Crewe, delivered
+    Letter 3, Brook to Crewe by 00:00: on time
+      22:35 Brook, in bag F on the Meteor
+      22:55 Derby, sorted
+      23:10 Derby, in bag D on the Owl
+      23:50 Crewe, delivered
+    Letter 4, Brook to Derby by 23:00: on time
+      22:35 Brook, in bag F on the Meteor
+      22:55 Derby, delivered
+
+    Every letter is on time! You used 4 bags, and the postmaster used 4.
+    Type "next" for another night.
+    """)
+}
+
+test "several trains are late until the night starts again" {
+  play(2, """
+    > delay Nomad 60
+    The Nomad is running 60 minutes late.
+    > delay Lark 15
+    The Lark is running 15 minutes late.
+    > board Brook
+    Trains through Brook
+      22:35 Lark    from Ashby   for Crewe
+      22:45 Meteor  from Ashby   for Crewe
+      22:50 Owl     starts here  for Derby
+      23:25 Nomad   starts here  for Derby
+    > bag 1 a m c
+    Bag A: 1 from Ashby by Meteor to Crewe
+    > clear
+    The plan is empty.
+    > show
+    NIGHT 2: Changing trains
+    A sealed bag can change trains anywhere: add "by TRAIN to STATION" to its order.
+    It goes on the hook 10 minutes before its train, so it must have landed by then.
+    A station has one hook, and a hook holds one bag.
+
+      Ashby ------ Brook ------ Crewe
+                     |
+                   Derby
+
+    Trains
+      Lark    22:15 Ashby   22:35 Brook   22:55 Crewe
+      Meteor  22:25 Ashby   22:45 Brook   23:05 Crewe
+      Nomad   23:25 Brook   23:45 Derby
+      Owl     22:50 Brook   23:10 Derby
+
+    Letters
+      1  Ashby to Crewe by 23:15
+      2  Ashby to Derby by 23:15
+    > night 2
+    NIGHT 2: Changing trains
+    A sealed bag can change trains anywhere: add "by TRAIN to STATION" to its order.
+    It goes on the hook 10 minutes before its train, so it must have landed by then.
+    A station has one hook, and a hook holds one bag.
+
+      Ashby ------ Brook ------ Crewe
+                     |
+                   Derby
+
+    Trains
+      Lark    22:00 Ashby   22:20 Brook   22:40 Crewe
+      Meteor  22:25 Ashby   22:45 Brook   23:05 Crewe
+      Nomad   22:25 Brook   22:45 Derby
+      Owl     22:50 Brook   23:10 Derby
+
+    Letters
+      1  Ashby to Crewe by 23:15
+      2  Ashby to Derby by 23:15
+    > board Brook
+    Trains through Brook
+      22:20 Lark    from Ashby   for Crewe
+      22:25 Nomad   starts here  for Derby
+      22:45 Meteor  from Ashby   for Crewe
+      22:50 Owl     starts here  for Derby
+    """)
+}
+
+test "delay refuses a wrong form before a wrong train" {
+  play(2, """
+    > delay
+    Try it like this: delay Owl 15
+    > delay Owl
+    Try it like this: delay Owl 15
+    > delay 5 Owl
+    Try it like this: delay Owl 15
+    > delay Owl 61
+    Try it like this: delay Owl 15
+    > delay Owl -5
+    Try it like this: delay Owl 15
+    > delay Owl 2.5
+    Try it like this: delay Owl 15
+    > delay Owl 5 minutes
+    Try it like this: delay Owl 15
+    > delay Zephyr 61
+    Try it like this: delay Owl 15
+    > delay Zephyr 5
+    There's no train called "zephyr".
+    > delay Raven 5
+    The Raven isn't running tonight.
+    > board Brook
+    Trains through Brook
+      22:20 Lark    from Ashby   for Crewe
+      22:25 Nomad   starts here  for Derby
+      22:45 Meteor  from Ashby   for Crewe
+      22:50 Owl     starts here  for Derby
+    """)
+}
+
+test "a delay that changes no times leaves the hints as they were" {
+  play(3, """
+    > hint
+    The postmaster has a bag from Ashby that holds just 1 2 3.
+    Ask again for its trains.
+    > hint
+    The postmaster would say: bag 1 2 3 from Ashby by Lark to Brook
+    > delay Lark 0
+    The Lark is running on time.
+    > hint
+    The postmaster would say: bag 1 2 3 from Ashby by Lark to Brook
+    > delay Lark 10
+    The Lark is running 10 minutes late.
+    > hint
+    The postmaster has a bag from Ashby that holds just 1 2 3.
+    Ask again for its trains.
+    > hint
+    The postmaster would say: bag 1 2 3 from Ashby by Lark to Brook
+    > delay Lark 10
+    The Lark is running 10 minutes late.
+    > hint
+    The postmaster would say: bag 1 2 3 from Ashby by Lark to Brook
+    > delay Lark 99
+    Try it like this: delay Owl 15
+    > hint
+    The postmaster would say: bag 1 2 3 from Ashby by Lark to Brook
+    """)
+}
+
+test "a delay can save the postmaster a bag" {
+  play(59, """
+    > check
+    Your plan can still win, with 9 bags in all.
+    > delay Nomad 10
+    The Nomad is running 10 minutes late.
+    > check
+    Your plan can still win, with 8 bags in all.
+    > board Crewe
+    Trains through Crewe
+      21:00 Lark    starts here  for Ashby, Brook, Derby*
+      22:05 Meteor  from Derby*  for Goole
+      22:10 Nomad   from Goole   for Derby*, Eling
+      22:30 Pilot   starts here  for Derby*, Eling, Fleet*, Hythe
+      23:10 Swift   starts here  for Ashby, Brook, Derby*
+      23:45 Raven   from Derby*  for Goole
+      23:45 Vixen   starts here  for Derby*, Eling, Fleet*, Hythe
+      00:05 Owl     from Derby*  ends here
+      01:25 Wraith  from Ashby   ends here
+    > delay Nomad 0
+    The Nomad is running on time.
+    > check
+    Your plan can still win, with 9 bags in all.
+    """)
+}
