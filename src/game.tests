@@ -2,7 +2,7 @@ import random
 import ./model { World }
 import ./oracle { Oracle }
 import ./player
-import ./railway { service }
+import ./railway { Train, service }
 import ./sample
 
 fn Game.said(edit self, line: Str) -> Text {
@@ -262,33 +262,38 @@ test "from any plan, check and hint agree with the model at each step, and the h
       _ = game.said("bag {orders.format_bag(bag)}")
     }
 
-    while not game.outcome().is_won(game.tonight.letters) {
-      finishes = model.best_finishes(game.plan)
-      lost = model.scrapped(game.plan).map(bag => bag.label)
-      checked = game.said("check")
-      first = game.said("hint")
-      line = copy game.said("hint").trim_prefix("The postmaster would say: ")
-      if finishes.first() is some(finish) {
-        expect checked == "Your plan can still win, with {finish.size} bags in all."
-        expect first.contains("\nAsk again")
-        expect finishes.any(each => line_towards(game.plan, each) == line)
-      } else {
-        bags = if lost.size == 1 { "1 bag" } else { "{lost.size} bags" }
-        expect checked == "Your plan has gone wrong. The postmaster would scrap {bags}."
-        expect line == "scrap {lost.join(" ")}" and first == "The postmaster would say: {line}"
-      }
-
-      before = copy game.plan
-      _ = game.said(line)
-      expect game.plan != before
-    }
-
-    for command in ["check", "hint"] {
-      expect game.said(command) == "Your plan needs no help. Type \"run\"."
-    }
-
-    expect game.said("run").contains("the postmaster used {model.best_finishes([])[0].size}.\n")
+    game.follow_hints_beside(model)
   }
+}
+
+// Does what the hints say until the night is won, and compares each reply with the model's.
+fn Game.follow_hints_beside(edit self, model: Oracle) {
+  while not @outcome().is_won(@tonight.letters) {
+    finishes = model.best_finishes(@plan)
+    lost = model.scrapped(@plan).map(bag => bag.label)
+    checked = @said("check")
+    first = @said("hint")
+    line = copy @said("hint").trim_prefix("The postmaster would say: ")
+    if finishes.first() is some(finish) {
+      expect checked == "Your plan can still win, with {finish.size} bags in all."
+      expect first.contains("\nAsk again")
+      expect finishes.any(each => line_towards(@plan, each) == line)
+    } else {
+      bags = if lost.size == 1 { "1 bag" } else { "{lost.size} bags" }
+      expect checked == "Your plan has gone wrong. The postmaster would scrap {bags}."
+      expect line == "scrap {lost.join(" ")}" and first == "The postmaster would say: {line}"
+    }
+
+    before = copy @plan
+    _ = @said(line)
+    expect @plan != before
+  }
+
+  for command in ["check", "hint"] {
+    expect @said(command) == "Your plan needs no help. Type \"run\"."
+  }
+
+  expect @said("run").contains("the postmaster used {model.best_finishes([])[0].size}.\n")
 }
 
 test "at shows each letter's one place" {
@@ -334,21 +339,23 @@ test "run and at say what the model does, when the postmaster's plan is meddled 
     _ = game.said("scrap {game.plan[rng.below(game.plan.size)].label}")
   }
 
-  network = copy game.tonight.network
-  letters = copy game.tonight.letters
-  var world = World.new(network.offices, network.services, letters, game.plan)
+  game.run_beside_model(edit rng)
+}
+
+fn Game.run_beside_model(edit self, edit rng: random.Rng) {
+  network = copy @tonight.network
+  letters = copy @tonight.letters
+  var world = World.new(network.offices, network.services, letters, @plan)
   for now in 0..24 * 60 {
     world.tick(now)
-    if rng.chance(0.02) {
-      expect game.said("at {model.hour(now)}") == world.snapshot(now)
-    }
+    if rng.chance(0.02) { expect @said("at {model.hour(now)}") == world.snapshot(now) }
   }
 
-  (journeys, some(verdict)) = game.said("run").cut_text("\n\n") else panic("a run has a verdict")
+  (journeys, some(verdict)) = @said("run").cut_text("\n\n") else panic("a run has a verdict")
   expect journeys == world.journeys()
   on_time = letters.count(letter => world.is_on_time(letter))
   if on_time == letters.size {
-    expect verdict.starts_with("Every letter is on time! You used {game.plan.size} bag")
+    expect verdict.starts_with("Every letter is on time! You used {@plan.size} bag")
   } else {
     expect verdict == "On time: {on_time} of {letters.size}. Change the plan, and run it again."
   }
@@ -442,3 +449,49 @@ test "hints begin afresh exactly when a train's times change, even if no bag is 
 }
 
 expect help().contains("\n  delay Owl 15 ")
+
+// The timetable that the rules call for, given each train's latest delay.
+fn model_timetable(own: Network, delays: Map<Train, Int>) -> Network {
+  var network = copy own
+  network.services = own.services.map(each => {
+    late = delays.get(each.train) else 0
+    passes = each.passes.map(pass => railway.Pass { station: pass.station, time: pass.time + late })
+    railway.Service { train: each.train, passes }
+  })
+
+  network
+}
+
+test "random delays are refused only if the model has no win, and all commands go by the rest" {
+  set_time_limit(120s)
+  var game = Game.new(each(1..=40)), rng = random.new(game.number), delays = Map<Train, Int>()
+  own = copy game.tonight
+  for _ in 0..12 {
+    // Each delay meets a winning plan, which often has a stray bag too.
+    _ = game.follow_hints()
+    if rng.chance(0.5) { game.order_at_random(edit rng) }
+    before = copy game
+
+    train = own.network.services[rng.below(own.network.services.size)].train
+    var wanted = copy delays
+    wanted[train] = rng.below([1, 6, 16, 61][rng.below(4)])
+    network = model_timetable(own.network, wanted)
+    said = game.said("delay {train.name} {wanted[train]}")
+    if player.every_win(network, own.letters).is_empty() {
+      expect said.starts_with("No plan could win the night") and game == before
+      continue
+    }
+
+    delays = wanted
+    expect said.starts_with("The {train.title} is running")
+    expect game.tonight.network == network and game.tonight.letters == own.letters
+
+    // The plan is just what its orders would make if they were typed now.
+    expect game.plan == before.plan.map(bag => {
+      orders.parse_bag(network, own.letters, bag.label, orders.split_words(orders.format_bag(bag)))
+    })
+
+    game.run_beside_model(edit rng)
+    game.follow_hints_beside(Oracle.new(game.tonight))
+  }
+}
