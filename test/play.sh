@@ -27,3 +27,7 @@ yes 'bag 1 a l c' | head -n 100000 > bags
 grep -q 'would scrap 99,999 bags' out
 sed -n 's/^The postmaster would say: //p' out | cat bags - | timeout 10 "$PROGRAM" > scrapped
 test "$(grep -c '^Scrapped bag' scrapped)" = 99999
+
+# A delay moves every bag of a huge plan.
+{ cat bags; echo 'delay Lark 5'; echo run; } | timeout 10 "$PROGRAM" > out
+test "$(grep -c '22:05 MISSED the Lark' out)" = 99999

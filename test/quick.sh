@@ -50,3 +50,34 @@ for night in 56341 145944 324063 733753 1000406 1285493; do
     grep -q -e 'Your plan can still win' -e 'Your plan needs no help' out
   done
 done
+
+# Late trains can open more routes. A sitting with several delays has several searches, so here
+# each reply is timed by itself. A reply ends with a blank line.
+say() {
+  echo "$1" >&3
+  timeout 1 sh -c 'while read -r line && [ -n "$line" ]; do echo "$line"; done' <&4 > out
+  grep -q "$2" out
+}
+
+play_late() {
+  night=$1
+  shift
+  { printf 'delay %s\n' "$@"; echo show; } | "$PROGRAM" "$night" > sitting
+  sed '1,/minutes late/d' sitting | order_bags 1 > bags
+
+  "$PROGRAM" "$night" < typed > said &
+  exec 3> typed 4< said
+  while read -r line <&4 && [ "${line%% *}" != Letters ]; do :; done
+  while read -r line <&4 && [ -n "$line" ]; do :; done
+  for delay in "$@"; do say "delay $delay" 'is running'; done
+  say check 'Your plan can still win'
+  while read -r bag; do say "$bag" '^Bag '; done < bags
+  say check 'Your plan has gone wrong'
+  say 'delay Vixen 30' 'No plan could win'
+  exec 3>&- 4<&-
+  wait $!
+}
+
+mkfifo typed said
+play_late 145944 'Meteor 5' 'Nomad 60' 'Owl 30' 'Pilot 20' 'Raven 35' 'Vixen 5' 'Wraith 5'
+play_late 1285493 'Lark 5' 'Nomad 35' 'Owl 10' 'Wraith 10'
