@@ -39,6 +39,8 @@ pub fn fewest_bags(tonight: Puzzle) -> Size {
 
 // Returns the same night on another timetable, or none if no plan could win it there.
 pub fn rescheduled(tonight: Puzzle, network: Network) -> Puzzle? {
+  claim if result is some(late) { late.network == network and late.letters == tonight.letters }
+
   solution = try finish.best_finish(Chart.new(network, tonight.letters), [])
   Puzzle.checked(tonight.title, tonight.briefing, network, tonight.letters, solution)
     else panic("routes that fit together win the night")

@@ -60,6 +60,9 @@ const rules = """
 const no_help = "Your plan needs no help. Type \"run\"."
 
 pub fn Game.new(number: NightNumber) -> Game {
+  // A night opens with every train on time.
+  claim result.tonight.network == result.own_timetable
+
   tonight = lessons.lesson(number) else postmaster.invent(level(number), seed: number)
   Game { number, tonight, own_timetable: tonight.network }
 }
@@ -85,6 +88,14 @@ pub fn Game.answer(edit self, line: Str) -> Reply {
 fn Game.obey(edit self, command: Command, words: [Text]) -> Reply {
   // A line that's refused changes nothing, and nor does `check`.
   claim if fails or command == :check { identical(self, old self) }
+
+  // Only going to a night changes the letters, or the times that delays are counted from. Apart
+  // from that, only `delay` changes the trains.
+  claim if command is not :next | :night {
+    @tonight.letters == old @tonight.letters and @own_timetable == old @own_timetable
+  }
+
+  claim if command is not :next | :night | :delay { @tonight == old @tonight }
 
   :say(match (command, words) {
     (:bag, _) => @add_bag(words)
@@ -279,6 +290,38 @@ fn would_say(line: Str) -> Text { "The postmaster would say: {line}" }
 fn parse_delay(word: Str) -> Delay? { Delay.of(try word.parse_digits(10)) }
 
 fn Game.delay(edit self, name: Str, minutes: Delay) -> Text {
+  spec before = (old @tonight).network
+
+  // The named train runs that late by the night's own timetable, whatever its delay was before.
+  // The other trains keep their times, and every train keeps its place.
+  claim @tonight.network.services.size == before.services.size
+  claim if succeeds and orders.parse_service(@own_timetable, name) returns named {
+    every at, was in before.services {
+      if was.train == named.train {
+        @tonight.network.services[at].runs_behind(named, minutes)
+      } else {
+        @tonight.network.services[at] == was
+      }
+    }
+  }
+
+  // No bag rides it at any other times.
+  claim if succeeds and orders.parse_service(@own_timetable, name) returns named {
+    every bag in @plan {
+      every ride in bag.rides {
+        if ride.train == named.train { ride.runs_behind(named, minutes) }
+      }
+    }
+  }
+
+  // The map stays, and each bag keeps its order and its place in ties.
+  claim @tonight.network.sites == before.sites and @tonight.network.offices == before.offices
+  claim @plan.size == (old @plan).size
+  claim every at, bag in old @plan { @plan[at].is_same_order(bag) }
+
+  // Hints begin afresh exactly if some time has changed.
+  claim @has_hinted == (old @has_hinted and @tonight.network == before)
+
   own = orders.parse_service(@own_timetable, name)
   lateness = if minutes == 0 { "on time" } else { "{minutes.with_noun("minute", "minutes")} late" }
   network = @tonight.network.with_service(own.late_by(minutes))

@@ -70,6 +70,8 @@ pub fn parse_station(network: Network, word: Str) -> Station {
 }
 
 pub fn parse_service(network: Network, word: Str) -> Service {
+  claim if succeeds { network.services.has(result) }
+
   train = parse_train(word)
   network.service_of(train) catch e { fail Refusal { message: explain(e) } }
 }

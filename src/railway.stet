@@ -103,6 +103,35 @@ pub spec fn Bag.belongs_to(self, network: Network, post: [Letter]) -> Bool {
   (every letter in @letters { post.has(letter) }) and every ride in @rides { network.runs(ride) }
 }
 
+// The same train passes the same stations, each that many minutes later.
+pub spec fn Service.runs_behind(self, own: Service, minutes: Int) -> Bool {
+  @train == own.train and @passes.size == own.passes.size and every i, pass in own.passes {
+    @passes[i].station == pass.station and @passes[i].time == pass.time + minutes
+  }
+}
+
+// The ride starts and ends that many minutes after its train's own times.
+pub spec fn Ride.runs_behind(self, own: Service, minutes: Int) -> Bool {
+  (any pass in own.passes {
+    pass.station == @from.station and pass.time + minutes == @from.time
+  })
+    and any pass in own.passes {
+      pass.station == @to.station and pass.time + minutes == @to.time
+    }
+}
+
+// The two orders differ in nothing but their times.
+pub spec fn Bag.is_same_order(self, other: Bag) -> Bool {
+  @label == other.label
+    and @letters == other.letters
+    and @rides.size == other.rides.size
+    and every leg, ride in other.rides {
+      @rides[leg].train == ride.train
+        and @rides[leg].from.station == ride.from.station
+        and @rides[leg].to.station == ride.to.station
+    }
+}
+
 pub fn Network.offers(self, ride: Ride) -> Bool {
   @services.any(
     each => each.train == ride.train and each.passes.has(ride.from) and each.passes.has(ride.to)
@@ -125,6 +154,8 @@ pub fn Service.pass_at(self, station: Station) -> Pass? {
 }
 
 pub fn Service.late_by(self, minutes: Delay) -> Service {
+  claim result.runs_behind(self, minutes)
+
   Service { train: @train, passes: @passes.map(pass => Pass { ..pass, time: pass.time + minutes }) }
 }
 
@@ -150,6 +181,9 @@ pub fn Ride.shares_drop_with(self, other: Ride) -> Bool {
 
 // Returns the same order, with its rides' times read from this timetable.
 pub fn Bag.retimed(self, network: Network) -> Bag {
+  claim result.is_same_order(self)
+  claim every ride in result.rides { network.runs(ride) }
+
   rides = @rides.map(ride => network.ride(ride.train, ride.from.station, ride.to.station)) catch _ {
     panic("a late train passes the same stations")
   }
