@@ -94,23 +94,23 @@ A delay is from 0 to 60 minutes, and replaces that train's last one. It's refuse
 - Whatever you type, your plan has only tonight's letters, and rides from tonight's timetable as it now runs.
 - A delay that's accepted puts its train that many minutes behind the night's own timetable, and no bag rides that train at any other times. The other trains, their order, the letters and their deadlines stay as they were. Reading the train's name and the minutes is only tested.
 - After a delay, each bag has the same label, letters, trains, stations and place in the plan.
-- A night opens with its trains on time, and only `delay`, `next` and `night` change their times.
+- Only `delay`, `next` and `night` change the trains' times. That going to a night puts them all back on time is only tested.
 - A letter's verdict reads "on time" exactly if it was delivered by its deadline. Otherwise it says how late the letter was, or where it ended up.
 - `run` ends by offering the next night exactly if every letter was on time.
 - A `bag`, `put`, `take`, `scrap` or `delay` that's refused changes nothing, and nor does `check`.
 - The postmaster finds that a plan needs no help exactly if it gets every letter there on time. That `check` and `hint` then say so is only tested.
 
-The proofs stop there, and don't rule out a panic. They cover how a letter's place, missed trains and verdict are worked out. That `at` and `run` print those for every letter, and for your plan, is only tested. So is the rest of the text, including the wording of a place or a time, and the count of letters on time.
+The proofs don't rule out a crash. They cover how a letter's place, missed trains and verdict are worked out, but it's only tested that `at` and `run` print those for your plan, with no letter left out. The rest of the text is only tested too, including the wording of a place or a time, and the count of letters on time.
 
 **Checked on every call:**
 - Before a night is shown, or a delay changes its times, the postmaster's own plan is run on that timetable, and has to win. It's proved that no night or delay can skip that check, and that a plan which passes it delivers every letter on time, by that night's trains.
-- Before an invented night is shown, a search has to find that it can't be won without a shared bag, or without a letter setting off away from its address. That covers routes of up to three rides, and on about one night in 450, longer ones avoid the wrong way. The search isn't proved. It's tested against a separate player who tries every way, on nights 6 to 500 and on random ones.
+- Before an invented night is shown, a search has to find that it can't be won without a shared bag, or without a letter setting off away from its address. That covers routes of up to three rides, and on about one night in 450, longer ones avoid the wrong way. The search isn't run again after a delay, and it isn't proved. It's tested against a separate player who tries every way, on nights 6 to 500 and on random ones.
 - Before `check` counts the bags that your plan can still win with, the finish is run through the night. It's proved that this can't be skipped, and that a finish which passes keeps your bags' rides and letters, uses only tonight's trains, and delivers every letter on time with no missed train.
 
 **Only tested:**
 - That a finish has the fewest bags, that you're told to scrap only if there's none, which bags those are, and that following the hints wins. The searches (src/finish.stet and src/salvage.stet) are compared with a model that lists every win, on 90 nights with plans of up to 100 bags. So is each step of following the hints, on 40 nights.
 - That a delay is refused as impossible only if no plan could win. That's compared with the same model for every single delay in the lessons, and for 12 random delays in a row on each of 40 nights. After each of those that's accepted, `run`, `at`, `check` and `hint` are compared with the models too. That `show` and `board` give the new times, and that hints begin afresh, is tested by examples.
-- That a reply takes under a second with 100 bags, on six of the hardest nights among the first 1,500,000, and on two of them with several trains late. The searches have no time limit. The slowest reply that was found, by seeking slow plans and delays on such nights, took about a quarter of a second, or half a second on a busy machine.
+- That a reply takes under a second with 100 bags, on six of the hardest nights among the first 1,500,000, and on two of them with several trains late. That doesn't always hold, and the searches have no time limit: on one of those nights, with five trains late and 98 bags, `check` and `hint` take about 4 seconds (see REVIEWS.md).
 - What `run` and `at` print, which of two bags gets a hook in a tie, and which gets a net. Those are compared with a separate minute-by-minute model, on 2,000 random plans and on 300 that are typed into the game.
 - That the search for a new night ends, and that a number keeps its night, on the first 2,000 nights.
 - That an order is refused if its "to" or "from" goes against how it would be read, with any two small words put anywhere in two orders.
