@@ -40,3 +40,32 @@ These are deliberate or already noted. I tried each.
 
 ### What's called proved
 I read each of README.md's proved rules against its claims, and corrected one. No claim says that `next` or `night` puts the trains back on time, so that's now listed as only tested. README.md also gives the slow reply above, and says that a night's difficulty isn't checked again after a delay.
+
+## 2027-01-07, at 077d2cf
+A second look, where the review above didn't go. I found no new kind of bug, but the slow reply above needs far fewer bags than it says.
+
+### Bug, still open: `check` and `hint` take over a second with just six bags
+**Input:** the same night and delays as above.
+
+    time {
+      printf 'delay %s\n' 'Nomad 60' 'Owl 20' 'Raven 15' 'Wraith 5' 'Meteor 5'
+      printf 'bag %s\n' '3 c v b' '2 c v b' '3 c n b' '3 b s c' '7 c n b' '2 c n b'
+      echo check
+    } | tmp/main 145944
+
+**Right answer:** a reply in under a second, which NOTES.md promises on any night with up to 100 bags.
+
+**What it did:** `check` took 1.7 s on an idle machine, and so did `hint` in its place. The sitting takes 2.2 s with that last line, and 0.55 s with `plan` instead. So a plan that a player would type by hand is enough, though README.md mentions only the one of 98 bags.
+
+I saw it on no other night. With its trains on time, this night's worst was 0.93 s, with 99 bags.
+
+### For the owner to decide
+- **Two late trains can each stop the other from going back on time.** The review above found that one may have to go back first, but sometimes neither can. On night 830, `delay Pilot 5`, `delay Meteor 15` and `delay Pilot 10` are accepted. Then `delay Pilot 0` and `delay Meteor 0` both get `No plan could win the night with the … running on time.`, though the night can be won with both on time. Each refusal follows NOTES.md, but the ticket and README.md say that a delay of 0 puts a train back. The player has to hit on another delay first, such as `delay Pilot 5`, or lose the plan by `night 830`. Random delays led to such a lock on 12 of the first 1,185 nights, the first being night 49.
+
+### What I tried
+- The ticket's promise that a sitting with no `delay` gets the same replies. In 3,000 random sittings of 530,000 lines in all, without `help`, the output was the same as that of the build before the ticket (5dd05d3).
+- In those sittings, that hints begin afresh exactly when the plan changes, that each clue agrees with the line that follows it, and that the same plan gets the same hint.
+- About a million openings: nights 6 to 20,000, and random ones up to the largest number. Each map had just the timetable's track and offices, and each opening fitted in 80 columns. None took over 0.09 s to invent.
+- Whether routes of over three rides can avoid a shared bag, which README.md leaves unchecked. By a separate search, they can't on any of nights 6 to 20,000.
+- Speed on nights that a player would reach: I sought slow delays and plans on the 24 of nights 21 to 1,000 that have the most routes. The worst reply took 0.02 s. On ten hard nights, the slowest `delay` that I could find took 0.2 s.
+- A real terminal, with backspace, an arrow key and Ctrl-D. Also CRLF, tabs, a byte order mark, control characters, no last newline, odd arguments, a closed input, a folder as input, and a full disk as output.
