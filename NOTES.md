@@ -1,7 +1,7 @@
 # Notes
 
 ## Open questions about the spec
-- Should a delay be allowed to make the night impossible? The ticket for `delay` doesn't say, and `delay Lark 6` on night 1 would. SPEC.md says that each timetable can be won, as do rules 5 and 7, so for now such a delay is refused.
+None.
 
 ## Rules that must always hold
 1. A hook holds one bag at a time, and a train drops one bag at a time.
@@ -15,6 +15,8 @@
 9. No winning plan has fewer bags than the postmaster's count.
 10. Every command goes by the same timetable. No bag rides a late train at its old times.
 11. A delay changes only that train's times. The other trains, the letters and their deadlines stay as they were.
+12. Whatever I've delayed, one line gets me back to the night's own timetable, with my plan kept.
+13. `show` lists exactly the trains that are late, each with its true delay.
 
 ## Other rules
 - Each station has one hook, and a bag occupies it for ten minutes, ending as its train passes. A dropped bag lands in a net, and doesn't need the hook.
@@ -55,4 +57,6 @@
 - The minutes are from 0 to 60, in digits alone. `+5` gets the example, since delays don't add up.
 - Each bag keeps its label, its letters, its trains and stations, and its place in ties. `show` keeps its trains in the same order.
 - `delay` refuses a line for its form or its minutes first, then for a train that's unknown or isn't running, and last if no plan at all could win with the new times. Spoiling just my own plan is allowed.
-- That last refusal reads `No plan could win the night with the Lark running 6 minutes late.` Even `delay Owl 0` gets it, if another late train needs the Owl to wait.
+- That last refusal reads `No plan could win the night with the Lark running 6 minutes late.` Even `delay Owl 0` gets it, if another late train needs the Owl to wait. For a delay of 0, a second line points to `delay none`.
+- `delay none` puts every train back on time at once, and is never refused, even if no train is late. It keeps the plan as any delay does, and hints begin afresh only if some train's times change. "none" can't be cut short, and in `delay none 0` it's read as a train's name.
+- While any train is late, `show` has a `Running late` list between the trains and the letters, in the timetable's order.
