@@ -7,7 +7,7 @@ import ./orders { Refusal }
 import ./posters
 import ./postmaster { Level }
 import ./puzzle { Puzzle }
-import ./railway { Bag, Delay, Letter, Network }
+import ./railway { Bag, Delay, Letter }
 import ./report
 
 pub type NightNumber = Int where it >= 1
@@ -16,14 +16,15 @@ pub type Reply = say(Text) | nothing | goodbye
 
 pub type Game {
   number: NightNumber,
-  tonight: Puzzle,         // Its trains are as they now run, and every command goes by them.
-  own_timetable: Network,  // Delays are counted from this.
+  tonight: Puzzle,  // Its trains are as they now run, and every command goes by them.
+  on_time: Puzzle,  // The same night with its own timetable, which delays are counted from.
   plan: List<Bag> = [],
   bags_made: Size = 0,       // Labels aren't used again after a bag is scrapped.
   has_hinted: Bool = false,  // The first hint has been given since the plan or a train changed.
 }
   // Whatever the player types, the plan has only tonight's letters and tonight's trains.
   claim every bag in @plan { bag.belongs_to(@tonight.network, @tonight.letters) }
+  claim @tonight.letters == @on_time.letters
 
 table Command | usage: Str                            | purpose: Str {
   bag         | "bag 1 2 from Ashby by Lark to Crewe" | "make up a bag, or just: bag 1 2 a l c"
@@ -58,13 +59,14 @@ const rules = """
   """
 
 const no_help = "Your plan needs no help. Type \"run\"."
+const way_back = "Type \"delay none\" to put every train back on time."
 
 pub fn Game.new(number: NightNumber) -> Game {
   // A night opens with every train on time.
-  claim result.tonight.network == result.own_timetable
+  claim result.tonight == result.on_time
 
   tonight = lessons.lesson(number) else postmaster.invent(level(number), seed: number)
-  Game { number, tonight, own_timetable: tonight.network }
+  Game { number, tonight, on_time: tonight }
 }
 
 table level(number: NightNumber) -> Level {
@@ -92,10 +94,15 @@ fn Game.obey(edit self, command: Command, words: [Text]) -> Reply {
   // Only going to a night changes the letters, or the times that delays are counted from. Apart
   // from that, only `delay` changes the trains.
   claim if command is not :next | :night {
-    @tonight.letters == old @tonight.letters and @own_timetable == old @own_timetable
+    @tonight.letters == old @tonight.letters and @on_time == old @on_time
   }
 
   claim if command is not :next | :night | :delay { @tonight == old @tonight }
+
+  // Whatever has been delayed, `delay none` isn't refused, and brings back the night's own times.
+  claim if command == :delay and words.size == 1 and words[0] == "none" {
+    succeeds and @tonight == @on_time
+  }
 
   :say(match (command, words) {
     (:bag, _) => @add_bag(words)
@@ -111,6 +118,7 @@ fn Game.obey(edit self, command: Command, words: [Text]) -> Reply {
     (:show, []) => @opening()
     (:check, []) => @check()
     (:hint, []) => @hint()
+    (:delay, ["none"]) => @end_delays()
     (:delay, [name, word]) if parse_delay(word) is some(minutes) => @delay(name, minutes)
     (:next, []) => @go_to(@number.checked_add(1))
     (:night, [number]) => @go_to(number.to_int())
@@ -295,7 +303,7 @@ fn Game.delay(edit self, name: Str, minutes: Delay) -> Text {
   // The named train runs that late by the night's own timetable, whatever its delay was before.
   // The other trains keep their times, and every train keeps its place.
   claim @tonight.network.services.size == before.services.size
-  claim if succeeds and orders.parse_service(@own_timetable, name) returns named {
+  claim if succeeds and orders.parse_service(@on_time.network, name) returns named {
     every at, was in before.services {
       if was.train == named.train {
         @tonight.network.services[at].runs_behind(named, minutes)
@@ -306,7 +314,7 @@ fn Game.delay(edit self, name: Str, minutes: Delay) -> Text {
   }
 
   // No bag rides it at any other times.
-  claim if succeeds and orders.parse_service(@own_timetable, name) returns named {
+  claim if succeeds and orders.parse_service(@on_time.network, name) returns named {
     every bag in @plan {
       every ride in bag.rides {
         if ride.train == named.train { ride.runs_behind(named, minutes) }
@@ -322,19 +330,40 @@ fn Game.delay(edit self, name: Str, minutes: Delay) -> Text {
   // Hints begin afresh exactly if some time has changed.
   claim @has_hinted == (old @has_hinted and @tonight.network == before)
 
-  own = orders.parse_service(@own_timetable, name)
+  own = orders.parse_service(@on_time.network, name)
   lateness = if minutes == 0 { "on time" } else { "{minutes.with_noun("minute", "minutes")} late" }
   network = @tonight.network.with_service(own.late_by(minutes))
   if network != @tonight.network {
-    tonight = advice.rescheduled(@tonight, network) else fail Refusal {
-      message: "No plan could win the night with the {own.train.title} running {lateness}.",
+    tonight = advice.rescheduled(@tonight, network) else {
+      refusal = "No plan could win the night with the {own.train.title} running {lateness}."
+      fail Refusal { message: if minutes == 0 { "{refusal}\n{way_back}" } else { refusal } }
     }
 
-    plan = @plan.map(bag => bag.retimed(network))
-    self = Game { ..self, tonight, plan, has_hinted: false }
+    @go_by(tonight)
   }
 
   "The {own.train.title} is running {lateness}."
+}
+
+fn Game.end_delays(edit self) -> Text {
+  // Each bag keeps its order and its place in ties.
+  claim @plan.size == (old @plan).size
+  claim every at, bag in old @plan { @plan[at].is_same_order(bag) }
+
+  // Hints begin afresh exactly if some time has changed.
+  claim @has_hinted == (old @has_hinted and @tonight.network == (old @tonight).network)
+
+  @go_by(@on_time)
+  "Every train is running on time."
+}
+
+// Moves the plan to the same night on another timetable.
+fn Game.go_by(edit self, take tonight: Puzzle) {
+  proved require tonight.letters == @tonight.letters
+
+  plan = @plan.map(bag => bag.retimed(tonight.network))
+  has_hinted = @has_hinted and tonight.network == @tonight.network
+  self = Game { ..self, tonight, plan, has_hinted }
 }
 
 fn Game.go_to(edit self, number: Int?) -> Text {
@@ -351,6 +380,15 @@ fn describe(bag: Bag) -> Text { "Bag {bag.label}: {orders.format_bag(bag)}" }
 fn count_bags(count: Size) -> Text { count.with_noun("bag", "bags") }
 
 fn help() -> Text {
-  commands = Command.all.map(command => "  {command.usage.pad_end(37)}{command.purpose}")
-  "{rules}\n\n{commands.join("\n")}"
+  var lines = List<Text>()
+  for command in Command.all {
+    lines.push(help_line(command.usage, command.purpose))
+    if command == :delay {
+      lines.push(help_line("delay none", "put every train back on time"))
+    }
+  }
+
+  "{rules}\n\n{lines.join("\n")}"
 }
+
+fn help_line(usage: Str, purpose: Str) -> Text { "  {usage.pad_end(37)}{purpose}" }

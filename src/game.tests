@@ -2,7 +2,7 @@ import random
 import ./model { World }
 import ./oracle { Oracle }
 import ./player
-import ./railway { Train, service }
+import ./railway { Network, Train, service }
 import ./sample
 
 fn Game.said(edit self, line: Str) -> Text {
@@ -430,7 +430,33 @@ test "a train can't be put back on time while a late train needs it to wait" {
   var game = Game.new(2)
   game.enter(["delay Owl 5", "delay Meteor 10", "delay Lark 25"])
   before = copy game
-  expect game.said("delay Owl 0") == "No plan could win the night with the Owl running on time."
+  expect game.said("delay Owl 0") == """
+    No plan could win the night with the Owl running on time.
+    Type "delay none" to put every train back on time.
+    """
+  expect game == before
+}
+
+test "delay none frees two late trains that each need the other to wait, and keeps the plan" {
+  var game = Game.new(830)
+  _ = game.said("bag 1 a w c")
+  before = copy game
+  game.enter(["delay Pilot 5", "delay Meteor 15", "delay Pilot 10"])
+  expect game.said(each("delay Pilot 0", "delay Meteor 0")).starts_with("No plan could win")
+  expect game.said(each("delay none", "DELAY NONE")) == "Every train is running on time."
+  expect game == before
+}
+
+test "delay none changes nothing if no train is late, and has just the one form" {
+  var game = Game.new(2)
+  game.enter(["bag 1 a m c", "hint"])
+  before = copy game
+  expect game.said("delay none") == "Every train is running on time."
+  for rest in ["n", "non", "none*", "none none", "none now", "Owl none"] {
+    expect game.said("delay {rest}") == "Try it like this: delay Owl 15"
+  }
+
+  expect game.said("delay none 0") == "There's no train called \"none\"."
   expect game == before
 }
 
@@ -448,7 +474,7 @@ test "hints begin afresh exactly when a train's times change, even if no bag is 
   expect game.said("hint").contains("\nAsk again")
 }
 
-expect help().contains("\n  delay Owl 15 ")
+expect help().contains("\n  delay Owl 15 ") and help().contains("\n  delay none ")
 
 // The timetable that the rules call for, given each train's latest delay.
 fn model_timetable(own: Network, delays: Map<Train, Int>) -> Network {
@@ -460,6 +486,14 @@ fn model_timetable(own: Network, delays: Map<Train, Int>) -> Network {
   })
 
   network
+}
+
+// What the plan's orders would make if they were typed with this timetable.
+fn Game.plan_typed_on(self, network: Network) -> List<Bag> {
+  @plan.map(bag => {
+    words = orders.split_words(orders.format_bag(bag))
+    orders.parse_bag(network, @tonight.letters, bag.label, words)
+  })
 }
 
 test "random delays are refused only if the model has no win, and all commands go by the rest" {
@@ -479,6 +513,7 @@ test "random delays are refused only if the model has no win, and all commands g
     said = game.said("delay {train.name} {wanted[train]}")
     if player.every_win(network, own.letters).is_empty() {
       expect said.starts_with("No plan could win the night") and game == before
+      expect said.contains("delay none") == (wanted[train] == 0)
       continue
     }
 
@@ -486,10 +521,12 @@ test "random delays are refused only if the model has no win, and all commands g
     expect said.starts_with("The {train.title} is running")
     expect game.tonight.network == network and game.tonight.letters == own.letters
 
-    // The plan is just what its orders would make if they were typed now.
-    expect game.plan == before.plan.map(bag => {
-      orders.parse_bag(network, own.letters, bag.label, orders.split_words(orders.format_bag(bag)))
-    })
+    expect game.plan == before.plan_typed_on(network)
+
+    // One line goes back from here.
+    var back = copy game
+    expect back.said("delay none") == "Every train is running on time."
+    expect back.tonight == own and back.plan == game.plan_typed_on(own.network)
 
     game.run_beside_model(edit rng)
     game.follow_hints_beside(Oracle.new(game.tonight))

@@ -618,3 +618,57 @@ test "a delay can save the postmaster a bag" {
     Your plan can still win, with 9 bags in all.
     """)
 }
+
+test "delay none loses a connection that a late train had made" {
+  play(2, """
+    > bag 1 a m c
+    Bag A: 1 from Ashby by Meteor to Crewe
+    > bag 2 a l b n d
+    Bag B: 2 from Ashby by Lark to Brook by Nomad to Derby
+    > delay Nomad 5
+    The Nomad is running 5 minutes late.
+    > delay Owl 1
+    The Owl is running 1 minute late.
+    > check
+    Your plan needs no help. Type "run".
+    > delay none
+    Every train is running on time.
+    > check
+    Your plan has gone wrong. The postmaster would scrap 1 bag.
+    > run
+    Letter 1, Ashby to Crewe by 23:15: on time
+      22:25 Ashby, in bag A on the Meteor
+      23:05 Crewe, delivered
+    Letter 2, Ashby to Derby by 23:15: NOT DELIVERED, sealed in bag B at Brook
+      22:00 Ashby, in bag B on the Lark
+      22:20 Brook, relayed
+      22:25 MISSED the Nomad at Brook (bag B):
+            it was due on the hook at 22:15, and landed at 22:20
+
+    On time: 1 of 2. Change the plan, and run it again.
+    """)
+}
+
+test "delay none starts the hints afresh only if a train was late" {
+  play(3, """
+    > hint
+    The postmaster has a bag from Ashby that holds just 1 2 3.
+    Ask again for its trains.
+    > delay none
+    Every train is running on time.
+    > hint
+    The postmaster would say: bag 1 2 3 from Ashby by Lark to Brook
+    > delay Lark 10
+    The Lark is running 10 minutes late.
+    > hint
+    The postmaster has a bag from Ashby that holds just 1 2 3.
+    Ask again for its trains.
+    > hint
+    The postmaster would say: bag 1 2 3 from Ashby by Lark to Brook
+    > delay none
+    Every train is running on time.
+    > hint
+    The postmaster has a bag from Ashby that holds just 1 2 3.
+    Ask again for its trains.
+    """)
+}
