@@ -76,7 +76,8 @@ table level(number: NightNumber) -> Level {
 }
 
 pub fn Game.opening(self) -> Text {
-  "NIGHT {@number}: {@tonight.title}\n{@tonight.briefing}\n\n{posters.overview(@tonight)}"
+  overview = posters.overview(@tonight, @on_time.network)
+  "NIGHT {@number}: {@tonight.title}\n{@tonight.briefing}\n\n{overview}"
 }
 
 pub fn Game.answer(edit self, line: Str) -> Reply {

@@ -488,6 +488,19 @@ fn model_timetable(own: Network, delays: Map<Train, Int>) -> Network {
   network
 }
 
+fn model_late_list(own: Network, delays: Map<Train, Int>) -> Text {
+  var rows = ""
+  for each in own.services {
+    match delays.get(each.train) else 0 {
+      0 => {}
+      1 => rows.add("  {each.train.title.pad_end(8)}1 minute\n")
+      minutes => rows.add("  {each.train.title.pad_end(8)}{minutes} minutes\n")
+    }
+  }
+
+  if rows.is_empty() { "" } else { "Running late\n{rows}\n" }
+}
+
 // What the plan's orders would make if they were typed with this timetable.
 fn Game.plan_typed_on(self, network: Network) -> List<Bag> {
   @plan.map(bag => {
@@ -522,6 +535,9 @@ test "random delays are refused only if the model has no win, and all commands g
     expect game.tonight.network == network and game.tonight.letters == own.letters
 
     expect game.plan == before.plan_typed_on(network)
+
+    expect game.said("show").contains("\n\n{model_late_list(own.network, delays)}Letters\n")
+    expect game.said("show").contains("Running late") == (network != own.network)
 
     // One line goes back from here.
     var back = copy game

@@ -1,13 +1,17 @@
 // What the player is shown before a run: the map, the timetable and the letters.
 import ./clock
 import ./puzzle { Puzzle }
-import ./railway { Letter, Network, Service, Station }
+import ./railway { Letter, Network, Service, Station, Train }
 
 const name_width = 6
 const column_width = 13
 
-pub fn overview(tonight: Puzzle) -> Text {
-  [map(tonight.network), timetable(tonight.network), letter_list(tonight.letters)].join("\n\n")
+pub fn overview(tonight: Puzzle, own_timetable: Network) -> Text {
+  var parts: List<Text> = [map(tonight.network), timetable(tonight.network)]
+  late = tonight.network.late_trains(own_timetable)
+  if not late.is_empty() { parts.push(late_list(late)) }
+  parts.push(letter_list(tonight.letters))
+  parts.join("\n\n")
 }
 
 fn map(network: Network) -> Text {
@@ -70,6 +74,14 @@ fn timetable_row(network: Network, service: Service) -> Text {
   })
 
   "  {service.train.title.pad_end(name_width)}  {passes.join("  ").trim_end()}"
+}
+
+fn late_list(late: [(Train, Int)]) -> Text {
+  rows = late.map(((train, minutes)) => {
+    "  {train.title.pad_end(name_width)}  {minutes.with_noun("minute", "minutes")}"
+  })
+
+  "Running late\n{rows.join("\n")}"
 }
 
 // Lists the trains through one station in order of time, which shows the connections there.

@@ -2,7 +2,8 @@ import ./lessons
 import ./sample
 
 test "the overview has the map, the trains and the letters" {
-  expect overview(lessons.lesson(3) else panic("there's a third lesson")) == """
+  tonight = lessons.lesson(3) else panic("there's a third lesson")
+  expect overview(tonight, tonight.network) == """
       Ashby ------ Brook* ----- Crewe
                      |
                    Derby
@@ -27,5 +28,17 @@ test "neighbors that no train joins have no track" {
       Ashby        Brook        Crewe*
                      |
                    Derby
+    """
+}
+
+test "late trains are listed in the timetable's order, and not by name" {
+  own = (lessons.lesson(3) else panic("there's a third lesson")).network
+  network = own
+    .with_service(own.service_of(:nomad).late_by(10))
+    .with_service(own.service_of(:owl).late_by(1))
+  expect late_list(network.late_trains(own)) == """
+    Running late
+      Owl     1 minute
+      Nomad   10 minutes
     """
 }

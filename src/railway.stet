@@ -89,6 +89,35 @@ pub fn Network.with_service(self, changed: Service) -> Network {
   }
 }
 
+// Returns the trains that are behind their own timetable, in its order, and by how many minutes.
+pub fn Network.late_trains(self, own: Network) -> List<(Train, Int)> {
+  require @services.size == own.services.size
+
+  // Every train that's late is listed, with its true delay.
+  claim every at, service in @services {
+    every minutes in 1..=60 {
+      if service.runs_behind(own.services[at], minutes) { result.has((service.train, minutes)) }
+    }
+  }
+
+  // Nothing else is.
+  claim every late in result {
+    late.1 > 0 and any at in 0..@services.size {
+      @services[at].train == late.0 and every minutes in 0..=60 {
+        if @services[at].runs_behind(own.services[at], minutes) { late.1 == minutes }
+      }
+    }
+  }
+
+  var late = List<(Train, Int)>()
+  for at, service in @services {
+    minutes = service.passes[0].time - own.services[at].passes[0].time
+    if minutes > 0 { late.push((service.train, minutes)) }
+  }
+
+  late
+}
+
 // The timetable has this train passing both stations at those times.
 pub spec fn Network.runs(self, ride: Ride) -> Bool {
   any each in @services {

@@ -295,6 +295,9 @@ test "show and run go by a late train's times" {
       Lark    22:05 Ashby   22:25 Brook   22:45 Crewe
       Owl     22:50 Crewe   23:10 Brook   23:30 Ashby
 
+    Running late
+      Lark    5 minutes
+
     Letters
       1  Ashby to Crewe by 23:00
       2  Ashby to Crewe by 22:45
@@ -502,6 +505,10 @@ test "several trains are late until the night starts again" {
       Nomad   23:25 Brook   23:45 Derby
       Owl     22:50 Brook   23:10 Derby
 
+    Running late
+      Lark    15 minutes
+      Nomad   60 minutes
+
     Letters
       1  Ashby to Crewe by 23:15
       2  Ashby to Derby by 23:15
@@ -670,5 +677,222 @@ test "delay none starts the hints afresh only if a train was late" {
     > hint
     The postmaster has a bag from Ashby that holds just 1 2 3.
     Ask again for its trains.
+    """)
+}
+
+test "delay none is the way back when each late train needs the other" {
+  play(830, """
+    > bag 1 a w c
+    Bag A: 1 from Ashby by Wraith to Crewe
+    > delay Pilot 5
+    The Pilot is running 5 minutes late.
+    > delay Meteor 15
+    The Meteor is running 15 minutes late.
+    > delay Pilot 10
+    The Pilot is running 10 minutes late.
+    > delay Pilot 0
+    No plan could win the night with the Pilot running on time.
+    Type "delay none" to put every train back on time.
+    > delay Meteor 0
+    No plan could win the night with the Meteor running on time.
+    Type "delay none" to put every train back on time.
+    > show
+    NIGHT 830: The Christmas rush
+    They can all be delivered, but the obvious routes get in each other's way.
+
+      Ashby        Brook        Crewe ------ Derby
+        |            |            |
+      Eling ------ Fleet* ----- Goole ------ Hythe*
+
+    Trains (* is a sorting office)
+      Lark    21:25 Crewe   21:50 Goole   22:15 Fleet*  22:40 Eling   23:05 Ashby
+      Meteor  22:30 Ashby   22:50 Eling   23:10 Fleet*  23:30 Brook
+      Nomad   22:15 Hythe*  22:35 Goole   22:55 Crewe   23:15 Derby
+      Owl     22:45 Derby   23:10 Crewe   23:35 Goole   00:00 Hythe*
+      Pilot   23:05 Brook   23:25 Fleet*  23:45 Eling   00:05 Ashby
+      Raven   23:30 Derby   23:55 Crewe   00:20 Goole   00:45 Hythe*
+      Swift   23:35 Crewe   00:00 Goole   00:25 Fleet*  00:50 Eling   01:15 Ashby
+      Vixen   23:50 Brook   00:05 Fleet*  00:20 Eling   00:35 Ashby
+      Wraith  00:00 Ashby   00:25 Eling   00:50 Fleet*  01:15 Goole   01:40 Crewe
+
+    Running late
+      Meteor  15 minutes
+      Pilot   10 minutes
+
+    Letters
+      1  Ashby to Crewe by 01:45
+      2  Ashby to Eling by 23:45
+      3  Brook to Ashby by 00:45
+      4  Brook to Eling by 01:00
+      5  Eling to Ashby by 00:00
+      6  Eling to Fleet by 00:15
+      7  Fleet to Crewe by 01:45
+      8  Hythe to Crewe by 01:45
+      9  Hythe to Fleet by 00:30
+    > delay none
+    Every train is running on time.
+    > plan
+    Bag A: 1 from Ashby by Wraith to Crewe
+    Not in any bag: 2 3 4 5 6 7 8 9
+    > show
+    NIGHT 830: The Christmas rush
+    They can all be delivered, but the obvious routes get in each other's way.
+
+      Ashby        Brook        Crewe ------ Derby
+        |            |            |
+      Eling ------ Fleet* ----- Goole ------ Hythe*
+
+    Trains (* is a sorting office)
+      Lark    21:25 Crewe   21:50 Goole   22:15 Fleet*  22:40 Eling   23:05 Ashby
+      Meteor  22:15 Ashby   22:35 Eling   22:55 Fleet*  23:15 Brook
+      Nomad   22:15 Hythe*  22:35 Goole   22:55 Crewe   23:15 Derby
+      Owl     22:45 Derby   23:10 Crewe   23:35 Goole   00:00 Hythe*
+      Pilot   22:55 Brook   23:15 Fleet*  23:35 Eling   23:55 Ashby
+      Raven   23:30 Derby   23:55 Crewe   00:20 Goole   00:45 Hythe*
+      Swift   23:35 Crewe   00:00 Goole   00:25 Fleet*  00:50 Eling   01:15 Ashby
+      Vixen   23:50 Brook   00:05 Fleet*  00:20 Eling   00:35 Ashby
+      Wraith  00:00 Ashby   00:25 Eling   00:50 Fleet*  01:15 Goole   01:40 Crewe
+
+    Letters
+      1  Ashby to Crewe by 01:45
+      2  Ashby to Eling by 23:45
+      3  Brook to Ashby by 00:45
+      4  Brook to Eling by 01:00
+      5  Eling to Ashby by 00:00
+      6  Eling to Fleet by 00:15
+      7  Fleet to Crewe by 01:45
+      8  Hythe to Crewe by 01:45
+      9  Hythe to Fleet by 00:30
+    """)
+}
+
+test "show says which train has to go back first" {
+  play(10, """
+    > delay Owl 5
+    The Owl is running 5 minutes late.
+    > delay Lark 5
+    The Lark is running 5 minutes late.
+    > delay Owl 0
+    No plan could win the night with the Owl running on time.
+    Type "delay none" to put every train back on time.
+    > show
+    NIGHT 10: The branch line
+    They can all be delivered, but the obvious routes get in each other's way.
+
+      Ashby ------ Brook
+                     |
+      Crewe* ----- Derby ------ Eling
+        |
+      Fleet
+
+    Trains (* is a sorting office)
+      Lark    21:15 Brook   21:40 Derby   22:05 Crewe*  22:30 Fleet
+      Meteor  21:20 Ashby   21:35 Brook   21:50 Derby   22:05 Eling
+      Nomad   21:35 Fleet   21:50 Crewe*  22:05 Derby   22:20 Brook
+      Owl     22:40 Fleet   23:00 Crewe*  23:20 Derby   23:40 Brook
+      Pilot   22:45 Ashby   23:00 Brook   23:15 Derby   23:30 Eling
+      Raven   23:25 Eling   23:45 Derby   00:05 Brook   00:25 Ashby
+
+    Running late
+      Lark    5 minutes
+      Owl     5 minutes
+
+    Letters
+      1  Brook to Ashby by 00:30
+      2  Crewe to Ashby by 00:30
+      3  Crewe to Brook by 23:45
+      4  Crewe to Eling by 23:30
+      5  Fleet to Ashby by 00:30
+    > delay Lark 0
+    The Lark is running on time.
+    > show
+    NIGHT 10: The branch line
+    They can all be delivered, but the obvious routes get in each other's way.
+
+      Ashby ------ Brook
+                     |
+      Crewe* ----- Derby ------ Eling
+        |
+      Fleet
+
+    Trains (* is a sorting office)
+      Lark    21:10 Brook   21:35 Derby   22:00 Crewe*  22:25 Fleet
+      Meteor  21:20 Ashby   21:35 Brook   21:50 Derby   22:05 Eling
+      Nomad   21:35 Fleet   21:50 Crewe*  22:05 Derby   22:20 Brook
+      Owl     22:40 Fleet   23:00 Crewe*  23:20 Derby   23:40 Brook
+      Pilot   22:45 Ashby   23:00 Brook   23:15 Derby   23:30 Eling
+      Raven   23:25 Eling   23:45 Derby   00:05 Brook   00:25 Ashby
+
+    Running late
+      Owl     5 minutes
+
+    Letters
+      1  Brook to Ashby by 00:30
+      2  Crewe to Ashby by 00:30
+      3  Crewe to Brook by 23:45
+      4  Crewe to Eling by 23:30
+      5  Fleet to Ashby by 00:30
+    > delay Owl 0
+    The Owl is running on time.
+    > board Derby
+    Trains through Derby
+      21:35 Lark    from Brook   for Crewe*, Fleet
+      21:50 Meteor  from Brook   for Eling
+      22:05 Nomad   from Crewe*  for Brook
+      23:15 Owl     from Crewe*  for Brook
+      23:15 Pilot   from Brook   for Eling
+      23:45 Raven   from Eling   for Brook, Ashby
+    """)
+}
+
+test "delay none has one form, and show counts one minute" {
+  play(2, """
+    > delay none
+    Every train is running on time.
+    > delay Nomad 60
+    The Nomad is running 60 minutes late.
+    > delay Lark 1
+    The Lark is running 1 minute late.
+    > delay Meteor 60
+    No plan could win the night with the Meteor running 60 minutes late.
+    > delay no
+    Try it like this: delay Owl 15
+    > delay none 0
+    There's no train called "none".
+    > delay none now
+    Try it like this: delay Owl 15
+    > delay Owl none
+    Try it like this: delay Owl 15
+    > show
+    NIGHT 2: Changing trains
+    A sealed bag can change trains anywhere: add "by TRAIN to STATION" to its order.
+    It goes on the hook 10 minutes before its train, so it must have landed by then.
+    A station has one hook, and a hook holds one bag.
+
+      Ashby ------ Brook ------ Crewe
+                     |
+                   Derby
+
+    Trains
+      Lark    22:01 Ashby   22:21 Brook   22:41 Crewe
+      Meteor  22:25 Ashby   22:45 Brook   23:05 Crewe
+      Nomad   23:25 Brook   23:45 Derby
+      Owl     22:50 Brook   23:10 Derby
+
+    Running late
+      Lark    1 minute
+      Nomad   60 minutes
+
+    Letters
+      1  Ashby to Crewe by 23:15
+      2  Ashby to Derby by 23:15
+    > DELAY None
+    Every train is running on time.
+    > board Brook
+    Trains through Brook
+      22:20 Lark    from Ashby   for Crewe
+      22:25 Nomad   starts here  for Derby
+      22:45 Meteor  from Ashby   for Crewe
+      22:50 Owl     starts here  for Derby
     """)
 }
