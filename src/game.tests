@@ -195,6 +195,31 @@ test "following the hints wins the night" {
   expect game.follow_hints() == "Your plan needs no help. Type \"run\"."
 }
 
+// Does what the hints say until the night is won. Returns each line that adds to a bag which the
+// postmaster had already given or filled.
+fn Game.second_thoughts(edit self) -> List<Text> {
+  var settled = Set<Text>(), lines = List<Text>()
+  while not @outcome().is_won(@tonight.letters) {
+    _ = @said("hint")
+    line = copy @said("hint").trim_prefix("The postmaster would say: ")
+    reply = @said(line)
+    if reply.cut(':') is (bag, some(_)) and not settled.add(bag) { lines.push(line) }
+  }
+
+  lines
+}
+
+test "on night 57, no bag that the postmaster gave is said to need more" {
+  var game = Game.new(57)
+  expect game.second_thoughts() == []
+}
+
+test "nor is one on night 795, after a first bag of my own" {
+  var game = Game.new(795)
+  _ = game.said("bag 4 from Brook by Lark to Ashby")
+  expect game.second_thoughts() == []
+}
+
 test "a hint names the bags that are in the way at once, oldest first" {
   var game = Game.new(5)
   game.enter(["bag 2 a l d", "bag 3 4 b l d", "bag 2 a l b m d", "bag 1 a l b"])
