@@ -195,14 +195,19 @@ test "following the hints wins the night" {
   expect game.follow_hints() == "Your plan needs no help. Type \"run\"."
 }
 
+// Types what the postmaster would say, and returns that line and its reply.
+fn Game.obey_hint(edit self) -> (Text, Text) {
+  _ = @said("hint")
+  line = copy @said("hint").trim_prefix("The postmaster would say: ")
+  (line, @said(line))
+}
+
 // Does what the hints say until the night is won. Returns each line that adds to a bag which the
 // postmaster had already given or filled.
 fn Game.second_thoughts(edit self) -> List<Text> {
   var settled = Set<Text>(), lines = List<Text>()
   while not @outcome().is_won(@tonight.letters) {
-    _ = @said("hint")
-    line = copy @said("hint").trim_prefix("The postmaster would say: ")
-    reply = @said(line)
+    (line, reply) = @obey_hint()
     if reply.cut(':') is (bag, some(_)) and not settled.add(bag) { lines.push(line) }
   }
 
@@ -218,6 +223,36 @@ test "nor is one on night 795, after a first bag of my own" {
   var game = Game.new(795)
   _ = game.said("bag 4 from Brook by Lark to Ashby")
   expect game.second_thoughts() == []
+}
+
+// The finish that the postmaster has in mind, as its bags' orders in alphabetical order.
+fn Game.finish_in_mind(self) -> List<Text>? {
+  :can_win(finish) = advice.advise(@tonight, @plan) else return none
+  finish.map(bag => orders.format_bag(bag)).sorted()
+}
+
+test "from any start, the postmaster keeps to one finish for as long as his hints are followed" {
+  set_time_limit(120s)
+  var game = Game.new(each(1..=300)), rng = random.new(game.number)
+  for size in 0..3 {
+    _ = game.said("clear")
+    for _ in 0..size {
+      services = copy game.tonight.network.services
+      _ = game.said("delay {services[rng.below(services.size)].train.name} {5 * rng.below(4)}")
+      letter = game.tonight.letters[rng.below(game.tonight.letters.size)]
+      ways = player.ways_alone(game.tonight.network, letter)
+      bag = Bag { label: "", letters: [letter], rides: ways[rng.below(ways.size)][0] }
+      _ = game.said("bag {orders.format_bag(bag)}")
+    }
+
+    var first = game.finish_in_mind()
+    while not game.outcome().is_won(game.tonight.letters) {
+      // There's none yet if he begins by scrapping bags.
+      if first is none { first = game.finish_in_mind() }
+      expect game.finish_in_mind() == first
+      _ = game.obey_hint()
+    }
+  }
 }
 
 test "a hint names the bags that are in the way at once, oldest first" {
