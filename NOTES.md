@@ -17,6 +17,7 @@ None.
 11. A delay changes only that train's times. The other trains, the letters and their deadlines stay as they were.
 12. Whatever I've delayed, one line gets me back to the night's own timetable, with my plan kept.
 13. `show` lists exactly the trains that are late, each with its true delay.
+14. While I only follow the hints, the postmaster keeps to one best finish.
 
 ## Other rules
 - Each station has one hook, and a bag occupies it for ten minutes, ending as its train passes. A dropped bag lands in a net, and doesn't need the hook.
@@ -41,6 +42,7 @@ None.
 - `check` changes nothing. It says that my plan needs no help if it wins, even with a miss. Otherwise it counts the bags of a best finish, or if there's none, the bags to scrap.
 - The bags to scrap are the fewest whose loss leaves a plan with a finish. Between two such choices, the oldest bag on which they differ is kept. `hint` names them at once, oldest first.
 - If there's a finish, `hint` takes a best one, which is always the same for the same night, delays and plan. Of its bags that I lack or haven't filled, it picks the one that's hung first, with ties by the station's name.
+- My plan has no say in a tie between best finishes. So while I change it only as he says, and delay nothing, a bag that he has given or filled never needs more.
 - The first hint gives a new bag's station and letters, or says which bag of mine should hold more. The second gives the line to type, and repeats until the plan or a train's times change. Then hints begin afresh.
 - After a win, the postmaster's count is the fewest bags that can win the night, with its trains as they now run.
 - Each reply takes under a second, on any night, with 100 bags in the plan.

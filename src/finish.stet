@@ -1,4 +1,7 @@
 // Finds a best finish: the win with the fewest bags, of those that only add to the player's plan.
+//
+// Ties are settled by the wins alone, and never by the plan or the order of the search. A step
+// towards the chosen finish only rules out others, so it's still the one chosen after that step.
 import bitset { BitSet }
 import ./chart { Chart, Span, common, has_room, tightest_first }
 import ./railway { Bag, Letter, Ride }
@@ -14,8 +17,12 @@ data Branch {
 
 type Search {
   stages_of: List<List<Size>>,  // Each route's stages, by a number that's the same in every route.
-  best: Branch? = none,
+  best: (Rank, Branch)? = none,
 }
+
+// The better win sorts first: it has fewer bags, or else the earlier route in the chart for the
+// first letter on which the two differ.
+type Rank = (Int, List<Size>)
 
 // Returns the plan's bags in their places, each with all that it has to hold, and then the new
 // bags, which have no labels.
@@ -30,7 +37,7 @@ pub fn best_finish(chart: Chart, plan: [Bag]) -> List<Bag>? {
   waiting = tightest_first(open, chart.spans)
   search.explore(chart, Branch { picked: [], stages: BitSet(), waiting, open })
 
-  picked = (try search.best).picked.sorted_by(((letter, _)) => letter.number)
+  picked = (try search.best).1.picked.sorted_by(((letter, _)) => letter.number)
   bags = routes.to_plan(picked.map(((letter, route)) => (letter, chart.routes[route])))
   filled = plan.map(mine => {
     full = bags.first_where(bag => bag.rides == mine.rides) else panic("a finish keeps each bag")
@@ -48,10 +55,10 @@ fn number_stages(chart: Chart) -> List<List<Size>> {
   }))
 }
 
-// Tries the next letter's routes, most promising first, while they could still save a bag.
+// Tries the next letter's routes, most promising first, while they could still do better.
 fn Search.explore(edit self, chart: Chart, branch: Branch) {
   span = branch.waiting.first() else {
-    @best = branch
+    @best = (@rank_at_best(branch), branch)
     return
   }
 
@@ -63,13 +70,22 @@ fn Search.explore(edit self, chart: Chart, branch: Branch) {
     for stage in @stages_of[route] { stages.add(stage) }
     waiting = tightest_first(open, branch.waiting[1..])
     child = Branch { picked: branch.picked + [(span.letter, route)], stages, waiting, open }
-    (@bags_at_least(child), child)
+    (@rank_at_best(child), child)
   })
 
-  for (bags, child) in children.sorted_by(each => each.0) {
-    if @best is some(best) and best.stages.count() <= bags { return }
+  for (hope, child) in children.sorted_by(each => each.0) {
+    if @best is some((rank, _)) and rank <= hope { return }
     @explore(chart, child)
   }
+}
+
+// No win on this branch ranks better. Once every letter has its route, this is the win's own rank.
+fn Search.rank_at_best(self, branch: Branch) -> Rank {
+  hoped_for = branch.waiting.map(span => {
+    branch.open.first_from(span.start) else panic("a waiting letter has a route")
+  })
+
+  (@bags_at_least(branch), (branch.picked.map(((_, route)) => route) + hoped_for).sorted())
 }
 
 // A waiting letter adds to the count only the stages that it can't share with any letter that has
