@@ -55,8 +55,21 @@ done
 # each reply is timed by itself. A reply ends with a blank line.
 say() {
   echo "$1" >&3
-  timeout 1 sh -c 'while read -r line && [ -n "$line" ]; do echo "$line"; done' <&4 > out
+  timeout 1 sh -c 'while read -r line && [ -n "$line" ]; do echo "$line"; done' <&4 > out \
+    || { echo "\"$1\" took over a second." >&2; exit 1; }
   grep -q "$2" out
+}
+
+sit_down() {
+  "$PROGRAM" "$1" < typed > said &
+  exec 3> typed 4< said
+  while read -r line <&4 && [ "${line%% *}" != Letters ]; do :; done
+  while read -r line <&4 && [ -n "$line" ]; do :; done
+}
+
+get_up() {
+  exec 3>&- 4<&-
+  wait $!
 }
 
 play_late() {
@@ -65,19 +78,38 @@ play_late() {
   { printf 'delay %s\n' "$@"; echo show; } | "$PROGRAM" "$night" > sitting
   sed '1,/minutes late/d' sitting | order_bags 1 > bags
 
-  "$PROGRAM" "$night" < typed > said &
-  exec 3> typed 4< said
-  while read -r line <&4 && [ "${line%% *}" != Letters ]; do :; done
-  while read -r line <&4 && [ -n "$line" ]; do :; done
+  sit_down "$night"
   for delay in "$@"; do say "delay $delay" 'is running'; done
   say check 'Your plan can still win'
   while read -r bag; do say "$bag" '^Bag '; done < bags
   say check 'Your plan has gone wrong'
   say 'delay Vixen 30' 'No plan could win'
-  exec 3>&- 4<&-
-  wait $!
+  get_up
 }
 
 mkfifo typed said
 play_late 145944 'Meteor 5' 'Nomad 60' 'Owl 30' 'Pilot 20' 'Raven 35' 'Vixen 5' 'Wraith 5'
 play_late 1285493 'Lark 5' 'Nomad 35' 'Owl 10' 'Wraith 10'
+
+# Replaces the plan with bags of one letter and one ride. 3cvb stands for "bag 3 c v b".
+make_up() {
+  say clear 'The plan is empty'
+  for bag in "$@"; do say "bag$(echo "$bag" | sed 's/./ &/g')" '^Bag '; done
+}
+
+sit_down 145944
+for delay in 'Nomad 60' 'Owl 20' 'Raven 15' 'Wraith 5' 'Meteor 5'; do
+  say "delay $delay" 'is running'
+done
+make_up 3cvb 2cvb 3cnb 3bsc 7cnb 2cnb
+say check 'would scrap 4 bags'
+say hint 'would say: scrap B C D F$'
+make_up 3blc 3cmb 3cnb 3boc 3bpc 3crb 3bsc 3bvg 3cvb 3cvg 3bwg 3cwg 8hnc 7elb 7elc 7cnb 7boc \
+  7eob 7eoc 7bpc 7epb 7epc 7crb 7bsc 7esb 7esc 7bvg 7cvb 7cvg 7evg 7bwg 7cwg 7ewg 2blc \
+  2cnb 2boc 2bpc 2crb 2bsc 2bvg 2cvb 2cvg 2bwg 2cwg 1alb 1alc 1ale 1bne 1cne 1boc 1bpc \
+  1ase 4dlb 4dlc 4boc 4bpc 4bsc 4dsc 5dlb 5dlc 5dle 5bne 5cnb 5cne 5boc 5bpc 5bre 5crb \
+  5cre 5bsc 5dsb 5dsc 5dse 5bve 5cvb 5cve 5bwe 5cwe 9hnb 9hnc 9crb 9hrb 9hrc 9bsc 9bvg \
+  9cvb 9cvg 9bwg 9cwg 6dlb 6dlc 6cnb 6boc 6bpc 6crb 6dsb 6bvg 6cvg
+say check 'would scrap 81 bags'
+say hint 'would say: scrap D E F H I J K N O P Q S U V X Y Z AB '
+get_up
