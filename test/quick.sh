@@ -4,9 +4,10 @@
 set -eu
 
 # Reads a night, and orders 100 bags. Each is a stage of a random route that gets a letter to its
-# address in time, since bags that could never help are soon dismissed.
+# address in time, since bags that could never help are soon dismissed. It takes a seed, and then
+# "short" if each bag is to have just one ride.
 order_bags() {
-  awk -v seed="$1" '
+  awk -v seed="$1" -v short="${2:-}" '
     function below(n) { seed = seed * 16807 % 2147483647; return seed % n }
     function minute(time) { return (substr(time, 1, 2) * 60 + substr(time, 4) + 720) % 1440 }
     $2 ~ /:/ && $1 != "NIGHT" {
@@ -26,7 +27,7 @@ order_bags() {
         for (try = 0; try < 60 && here != to[letter]; try++) {
           t = 1 + below(trains); i = 1 + below(passes[t] - 1); j = i + 1 + below(passes[t] - i)
           if (station[t, i] != here || time[t, i] - 10 < now || time[t, j] > due[letter]) continue
-          if (now > 0 && is_office[here] && below(2)) stage[++stages] = here
+          if (now > 0 && (is_office[here] && below(2) || short)) stage[++stages] = here
           here = station[t, j]; now = time[t, j]
           stage[stages] = stage[stages] " " train[t] " " here
         }
@@ -113,3 +114,61 @@ make_up 3blc 3cmb 3cnb 3boc 3bpc 3crb 3bsc 3bvg 3cvb 3cvg 3bwg 3cwg 8hnc 7elb 7e
 say check 'would scrap 81 bags'
 say hint 'would say: scrap D E F H I J K N O P Q S U V X Y Z AB '
 get_up
+
+time_check() {
+  began=$(date +%s%N)
+  say check '^Your plan'
+  echo $((($(date +%s%N) - began) / 1000000))
+}
+
+# Slow cases are too rare to draw outright, so this works towards them, from a plan of the given
+# size. Each step drops and adds some bags at random, and every tenth changes a delay too. The
+# change is kept if the postmaster then takes longer. So short a search falls well short of the
+# worst case, so what it finds has only a third of a second.
+seek_slow() {
+  night=$1 size=$2
+  shift 2
+  printf '%s\n' "$@" > delays
+  { printf 'delay %s\n' "$@"; echo show; } | "$PROGRAM" "$night" | sed '1,/minutes late/d' > sitting
+  for seed in 1 2 3; do order_bags "$seed" short < sitting; done > bags
+  head -n "$size" bags > plan
+
+  sit_down "$night"
+  for delay in "$@"; do say "delay $delay" 'is running'; done
+  slowest=0
+  for step in $(seq 300); do
+    train=$(echo LMNOPRSVW | cut -c $((step % 9 + 1)))
+    was=$(sed -n "s/^$train[a-z]* //p" delays | tail -n 1)
+    minutes=${was:-0}
+    if [ $((step % 10)) = 0 ]; then
+      say "delay $train $((step * night % 61))" 'is running\|No plan could win'
+      if grep -q 'is running' out; then minutes=$((step * night % 61)); fi
+    fi
+
+    awk -v seed="$step" '
+      BEGIN { srand(seed) }
+      FILENAME == "bags" { bag[bags++] = $0; next }
+      rand() > 0.05 { print; size++ }
+      END { for (n = rand() * 6; n > 0 && size++ < 100; n--) print bag[int(rand() * bags)] }
+    ' bags plan > tried
+    { echo clear; cat tried; } >&3
+    head -n $((2 + 2 * $(wc -l < tried))) <&4 > out
+
+    # A slow reply is timed twice, in case the machine was just busy.
+    first=$(time_check)
+    again=0
+    if [ "$first" -gt "$slowest" ]; then again=$(time_check); fi
+    if [ "$again" -gt "$slowest" ]; then
+      slowest=$((first < again ? first : again))
+      test "$slowest" -lt 333 || { cat delays tried; echo "check took $slowest ms."; exit 1; } >&2
+      cp tried plan
+      echo "$train $minutes" >> delays
+    else
+      say "delay $train ${was:-0}" 'is running'
+    fi
+  done
+  get_up
+}
+
+seek_slow 145944 0 'Nomad 60' 'Owl 20' 'Raven 15' 'Wraith 5' 'Meteor 5'
+seek_slow 1319403 100 'Nomad 5' 'Wraith 5' 'Meteor 55' 'Pilot 10' 'Owl 5' 'Raven 45'
