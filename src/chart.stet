@@ -90,6 +90,14 @@ pub fn has_room(open: BitSet, spans: [Span]) -> Bool {
   spans.all(span => open.first_from(span.start) is some(route) and route < span.end)
 }
 
+// Says whether each of these letters can take an open route, so that they all fit together.
+pub fn Chart.has_win(self, open: BitSet, waiting: [Span]) -> Bool {
+  if not has_room(open, waiting) { return false }
+  spans = tightest_first(open, waiting)
+  span = spans.first() else return true
+  span.routes_in(open).any(route => @has_win(@after(open, route), spans[1..]))
+}
+
 // Puts the letters with the fewest open routes first, which is the quickest order to search in.
 pub fn tightest_first(open: BitSet, spans: [Span]) -> List<Span> {
   spans.sorted_by(span => open.count_in(span.start, span.end))

@@ -896,3 +896,32 @@ test "delay none has one form, and show counts one minute" {
       22:50 Owl     starts here  for Derby
     """)
 }
+
+test "the postmaster mends six bags on the night with the most routes" {
+  play(145944, """
+    > delay Nomad 60
+    The Nomad is running 60 minutes late.
+    > delay Owl 20
+    The Owl is running 20 minutes late.
+    > delay Raven 15
+    The Raven is running 15 minutes late.
+    > delay Wraith 5
+    The Wraith is running 5 minutes late.
+    > delay Meteor 5
+    The Meteor is running 5 minutes late.
+    > bag 3 c v b
+    Bag A: 3 from Crewe by Vixen to Brook
+    > bag 2 c v b
+    Bag B: 2 from Crewe by Vixen to Brook
+    > bag 3 c n b
+    Bag C: 3 from Crewe by Nomad to Brook
+    > bag 3 b s c
+    Bag D: 3 from Brook by Swift to Crewe
+    > bag 7 c n b
+    Bag E: 7 from Crewe by Nomad to Brook
+    > bag 2 c n b
+    Bag F: 2 from Crewe by Nomad to Brook
+    > hint
+    The postmaster would say: scrap B C D F
+    """)
+}
