@@ -13,9 +13,9 @@ pub data Span { letter: Letter, start: Size, end: Size }
 pub type Chart {
   pub readonly routes: List<Route> = [],
   pub readonly spans: List<Span> = [],
-  takers: Map<List<Ride>, BitSet> = Map(),  // For each stage, the routes that have it.
-  rivals: Map<Ride, BitSet> = Map(),        // For each ride, those that need its hook or its net.
-  companions: List<BitSet> = [],            // For each route, the other letters' that fit with it.
+  pub readonly takers: Map<List<Ride>, BitSet> = Map(),  // For each stage, the routes that have it.
+  rivals: Map<Ride, BitSet> = Map(),  // For each ride, those that need its hook or its net.
+  companions: List<BitSet> = [],  // For each route, the other letters' that fit with it.
 }
 
 pub fn Chart.new(network: Network, letters: [Letter]) -> Chart {

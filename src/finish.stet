@@ -17,6 +17,7 @@ data Branch {
 
 type Search {
   stages_of: List<List<Size>>,  // Each route's stages, by a number that's the same in every route.
+  takers: List<BitSet>,         // For each stage, the routes that have it.
   best: (Rank, Branch)? = none,
 }
 
@@ -33,7 +34,7 @@ pub fn best_finish(chart: Chart, plan: [Bag]) -> List<Bag>? {
   var open = chart.all_routes()
   for bag in plan { open = common(open, chart.allowed_by(bag)) }
 
-  var search = Search { stages_of: number_stages(chart) }
+  var search = Search.new(chart)
   waiting = tightest_first(open, chart.spans)
   search.explore(chart, Branch { picked: [], stages: BitSet(), waiting, open })
 
@@ -47,12 +48,11 @@ pub fn best_finish(chart: Chart, plan: [Bag]) -> List<Bag>? {
   filled + bags.filter(bag => not plan.any(mine => mine.rides == bag.rides))
 }
 
-fn number_stages(chart: Chart) -> List<List<Size>> {
+fn Search.new(chart: Chart) -> Search {
   var numbers = Map<List<Ride>, Size>()
-  chart.routes.map(route => route.stages.map(stage => {
-    unused = numbers.size
-    numbers.get_or_insert(stage, unused)
-  }))
+  for stage in chart.takers.keys() { numbers[stage] = numbers.size }
+  stages_of = chart.routes.map(route => route.stages.map(stage => numbers[stage]))
+  Search { stages_of, takers: chart.takers.values() }
 }
 
 // Tries the next letter's routes, most promising first, while they could still do better.
@@ -62,21 +62,32 @@ fn Search.explore(edit self, chart: Chart, branch: Branch) {
     return
   }
 
-  children = span.routes_in(branch.open).filter_map(route => {
+  var children = List<Branch>()
+  for route in span.routes_in(branch.open) {
     open = chart.after(branch.open, route)
-    if not has_room(open, branch.waiting[1..]) { return none }
+    if not has_room(open, branch.waiting[1..]) { continue }
 
     var stages = copy branch.stages
     for stage in @stages_of[route] { stages.add(stage) }
-    waiting = tightest_first(open, branch.waiting[1..])
-    child = Branch { picked: branch.picked + [(span.letter, route)], stages, waiting, open }
-    (@rank_at_best(child), child)
-  })
+    shareable = @stages_of[route].filter(stage => @takers[stage].has_any(open))
+    if children.any(earlier => earlier.does_as_well(open, stages.count(), shareable)) { continue }
 
-  for (hope, child) in children.sorted_by(each => each.0) {
+    waiting = tightest_first(open, branch.waiting[1..])
+    children.push(Branch { picked: branch.picked + [(span.letter, route)], stages, waiting, open })
+  }
+
+  ranked = children.map(child => (@rank_at_best(child), child))
+  for (hope, child) in ranked.sorted_by(each => each.0) {
     if @best is some((rank, _)) and rank <= hope { return }
     @explore(chart, child)
   }
+}
+
+// Says whether the waiting letters could do here whatever they could on another branch, with no
+// more bags in all. That one has these routes open, this many bags, and these that they might
+// share.
+fn Branch.does_as_well(self, open: BitSet, bags: Size, shareable: [Size]) -> Bool {
+  @open.has_all(open) and @stages.count() + shareable.count(stage => not @stages.has(stage)) <= bags
 }
 
 // No win on this branch ranks better. Once every letter has its route, this is the win's own rank.
@@ -88,21 +99,27 @@ fn Search.rank_at_best(self, branch: Branch) -> Rank {
   (@bags_at_least(branch), (branch.picked.map(((_, route)) => route) + hoped_for).sorted())
 }
 
-// A waiting letter adds to the count only the stages that it can't share with any letter that has
-// been counted, so no bag is counted twice.
+// A waiting letter needs a bag for one stage of any set that has a stage of each of its routes. No
+// stage is put in two such sets, so no bag is counted twice.
 fn Search.bags_at_least(self, branch: Branch) -> Int {
   var bags: Int = branch.stages.count(), counted = copy branch.stages
   for span in branch.waiting {
     open = span.routes_in(branch.open)
-    more = open.map(route => @stages_of[route].count(stage => not counted.has(stage))).min()
-      else panic("a waiting letter has a route")
-    if more == 0 { continue }
-
-    bags += more
-    for route in open {
-      for stage in @stages_of[route] { counted.add(stage) }
+    while @one_stage_of_each(open, except: counted) is some(stages) {
+      counted.add_all(stages)
+      bags += 1
     }
   }
 
   bags
+}
+
+fn Search.one_stage_of_each(self, open: [Size], except: BitSet) -> BitSet? {
+  var stages = BitSet()
+  for route in open {
+    if @stages_of[route].any(stage => stages.has(stage)) { continue }
+    stages.add(try @stages_of[route].first_where(stage => not except.has(stage)))
+  }
+
+  if stages.is_empty() { none } else { stages }
 }
