@@ -62,7 +62,7 @@ He works from your plan. A *finish* of it only adds bags, or letters to your bag
     > hint
     The postmaster would say: put 3 in A
 
-After a win, his count is the fewest bags that can win the night.
+While you only follow his hints, he keeps to one finish, so a bag that he has given or filled never needs more. After a win, his count is the fewest bags that can win the night.
 
 ## Making a train late
 `delay Owl 15` makes the Owl pass each of its stations 15 minutes late, and every command then goes by the new times. Your plan is kept, so a bag may miss a connection, or make one that it used to miss. This is night 2:
@@ -78,7 +78,12 @@ After a win, his count is the fewest bags that can win the night.
     > delay Meteor 60
     No plan could win the night with the Meteor running 60 minutes late.
 
-A delay is from 0 to 60 minutes, and replaces that train's last one. It's refused if no plan at all could win, so there's always a way to put things right. `delay Nomad 0` puts one train back on time, and going to a night puts them all back.
+A delay is from 0 to 60 minutes, and replaces that train's last one. It's refused if no plan at all could win, so there's always a way to put things right. `delay Nomad 0` puts one train back on time, though that's refused too if another late train needs it to wait. `delay none` puts them all back, keeps your plan, and is never refused.
+
+While any train is late, `show` lists it under the timetable:
+
+    Running late
+      Nomad   5 minutes
 
 ## How sure it is
 **Proved,** for any plan (src/night.stet):
@@ -90,10 +95,12 @@ A delay is from 0 to 60 minutes, and replaces that train's last one. It's refuse
 - A letter either makes each ride that the plan has for it, or misses it, and never both. It misses one only if it wasn't there to be hung, or another bag had the hook. A bag is carried past its drop only if another was dropped there.
 - A letter's list of missed trains has every one that it was due on and didn't make, and no others.
 
-**Proved,** of the game (src/game.stet, src/advice.stet and src/report.stet):
+**Proved,** of the game (src/game.stet, src/advice.stet, src/railway.stet and src/report.stet):
 - Whatever you type, your plan has only tonight's letters, and rides from tonight's timetable as it now runs.
 - A delay that's accepted puts its train that many minutes behind the night's own timetable, and no bag rides that train at any other times. The other trains, their order, the letters and their deadlines stay as they were. Reading the train's name and the minutes is only tested.
-- After a delay, each bag has the same label, letters, trains, stations and place in the plan.
+- Whatever is late, `delay none` isn't refused, and brings back the night's own timetable. Reading the line's words is only tested.
+- After a delay, or `delay none`, each bag has the same label, letters, trains, stations and place in the plan. Hints begin afresh exactly if some train's times have changed.
+- Given a timetable whose trains are each up to 60 minutes behind the night's own, the list of late trains has just those that are late, each with its true delay. That `show` prints this list for tonight, in the timetable's order, is only tested.
 - Only `delay`, `next` and `night` change the trains' times. That going to a night puts them all back on time is only tested.
 - A letter's verdict reads "on time" exactly if it was delivered by its deadline. Otherwise it says how late the letter was, or where it ended up.
 - `run` ends by offering the next night exactly if every letter was on time.
@@ -103,14 +110,15 @@ A delay is from 0 to 60 minutes, and replaces that train's last one. It's refuse
 The proofs don't rule out a crash. They cover how a letter's place, missed trains and verdict are worked out, but it's only tested that `at` and `run` print those for your plan, with no letter left out. The rest of the text is only tested too, including the wording of a place or a time, and the count of letters on time.
 
 **Checked on every call:**
-- Before a night is shown, or a delay changes its times, the postmaster's own plan is run on that timetable, and has to win. It's proved that no night or delay can skip that check, and that a plan which passes it delivers every letter on time, by that night's trains.
+- Before a night is shown, or a delay changes its times, the postmaster's own plan is run on that timetable, and has to win. `delay none` goes back to the timetable that passed when the night was shown. It's proved that no night or delay can skip that check, and that a plan which passes it delivers every letter on time, by that night's trains.
 - Before an invented night is shown, a search has to find that it can't be won without a shared bag, or without a letter setting off away from its address. That covers routes of up to three rides, and on about one night in 450, longer ones avoid the wrong way. The search isn't run again after a delay, and it isn't proved. It's tested against a separate player who tries every way, on nights 6 to 500 and on random ones.
 - Before `check` counts the bags that your plan can still win with, the finish is run through the night. It's proved that this can't be skipped, and that a finish which passes keeps your bags' rides and letters, uses only tonight's trains, and delivers every letter on time with no missed train.
 
 **Only tested:**
 - That a finish has the fewest bags, that you're told to scrap only if there's none, which bags those are, and that following the hints wins. The searches (src/finish.stet and src/salvage.stet) are compared with a model that lists every win, on 90 nights with plans of up to 100 bags. So is each step of following the hints, on 40 nights.
-- That a delay is refused as impossible only if no plan could win. That's compared with the same model for every single delay in the lessons, and for 12 random delays in a row on each of 40 nights. After each of those that's accepted, `run`, `at`, `check` and `hint` are compared with the models too. That `show` and `board` give the new times, and that hints begin afresh, is tested by examples.
-- That a reply takes under a second with 100 bags, on six of the hardest nights among the first 1,500,000, and on two of them with several trains late. That doesn't always hold, and the searches have no time limit: on one of those nights, with five trains late and 98 bags, `check` and `hint` take about 4 seconds (see REVIEWS.md).
+- That the postmaster keeps to one finish while you follow his hints. That's tried on 300 nights, from no plan and from random bags and delays.
+- That a delay is refused as impossible only if no plan could win. That's compared with the same model for every single delay in the lessons, and for 12 random delays in a row on each of 40 nights. After each of those that's accepted, `run`, `at`, `check`, `hint`, `delay none` and the late trains in `show` are compared with the models too. That `show` and `board` give the new times is tested by examples.
+- That a reply takes under a second with up to 100 bags, on seven of the hardest nights among the first 1,500,000. Three of them are tried with several trains late, and on two the test seeks out slow plans and delays. The searches are exact and have no time limit, so a slower case may exist. The slowest that a much longer hunt found took 0.2 seconds.
 - What `run` and `at` print, which of two bags gets a hook in a tie, and which gets a net. Those are compared with a separate minute-by-minute model, on 2,000 random plans and on 300 that are typed into the game.
 - That the search for a new night ends, and that a number keeps its night, on the first 2,000 nights.
 - That an order is refused if its "to" or "from" goes against how it would be read, with any two small words put anywhere in two orders.
