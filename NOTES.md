@@ -1,8 +1,5 @@
 # Notes
 
-## Open questions about the spec
-None.
-
 ## Rules that must always hold
 1. A hook holds one bag at a time, and a train drops one bag at a time.
 2. No bag leaves a station before it has arrived there.
@@ -12,53 +9,52 @@ None.
 6. I'm told that I've won only if every letter reached its address by its deadline, and I'm told of every connection that was missed.
 7. From any plan, typing what the postmaster would say, again and again, wins the night.
 8. I'm told that my plan can still win only if it can, and to scrap bags only if it has no finish.
-9. No winning plan has fewer bags than the postmaster's count.
+9. No winning plan has fewer bags than the postmaster's count, with the trains as they now run.
 10. Every command goes by the same timetable. No bag rides a late train at its old times.
 11. A delay changes only that train's times. The other trains, the letters and their deadlines stay as they were.
-12. Whatever I've delayed, one line gets me back to the night's own timetable, with my plan kept.
-13. `show` lists exactly the trains that are late, each with its true delay.
-14. While I only follow the hints, the postmaster keeps to one best finish.
+12. Whatever I've delayed, `delay none` is never refused, and gets me back to the night's own timetable with my plan kept.
+13. `show` lists exactly the trains that are late, in the timetable's order, each with its true delay.
+14. While I only follow the hints, the postmaster keeps to one best finish, so a bag that he has given or filled never needs more.
 
 ## Other rules
-- Each station has one hook, and a bag occupies it for ten minutes, ending as its train passes. A dropped bag lands in a net, and doesn't need the hook.
-- Outside a sorting office, letters can be bundled once, at the station where they were posted.
+
+### Nights
+- The same number always gives the same night.
+- Among routes of up to three rides, even those that double back, an invented night whose trains are on time can't be won without a shared bag, or without a letter setting off the wrong way. That means that its first ride leaves it more steps from its address, along the map's rows and columns. Longer routes may avoid the wrong way, as on night 1016.
+- Nothing is saved, and going to a night, even the same one, empties the plan and puts every train back on time.
+- Times run from noon to noon, so `at 09:00` is the morning after.
+
+### Running a plan
 - Every letter is at its station before the first train. One that arrives in the minute of its deadline is on time.
-- A bag that lands exactly 10 minutes before its next train makes it, and a hook is free again in the minute when its bag is snatched.
-- A plan may have clashes and missed connections, which only show when it's run. An order is refused only if it can't be read, or names a letter or a ride that tonight doesn't have.
-- An order gives its letters one by one, and then its stations in the order of travel. So `1 to 3` can't be read, and nor can `to Crewe by Lark from Ashby`.
-- If two bags want a hook, the one that's due on it first gets it. In a tie, it's the one that was ordered first.
+- Outside a sorting office, letters can be bundled once, at the station where they were posted. A letter that has been delivered, even by a sorting office, can't be bagged again.
+- A bag that lands exactly 10 minutes before its next train makes it, and a hook is free again in the minute when its bag is snatched. A dropped bag lands in a net, and doesn't need the hook.
+- If two bags want a hook, the one that's due on it first gets it. In a tie, it's the one that was ordered first, however either has been refilled or delayed since.
 - If two bags on a train are meant for the same net, the first to be snatched is dropped. The other stays aboard for the rest of the night.
 - A new bag leaves without any letter that isn't there, and isn't hung if it would be empty. If it can't get its first hook, its letters stay free for another bag.
 - A bag that misses a later train stays sealed where it is, even at a sorting office. Only its first miss is reported.
 - A bag that changes trains isn't opened or delivered at that station. So a letter may pass its address in a sealed bag, and come back.
-- A letter that has been delivered, even by a sorting office, can't be bagged again.
 - A night is won if every letter is on time, even if some spare bag missed its train. The count of bags is just for pride.
-- The same number always gives the same night. Among routes of up to three rides, an invented night whose trains are on time can't be won without a shared bag, or without a letter setting off away from its address. That includes routes that double back. Longer routes may avoid the wrong way, as on night 1016. A letter sets off away if its first ride leaves it more steps from its address, along the map's rows and columns.
-- Nothing is saved, and going to a night, even the same one, empties the plan and puts every train back on time.
-- Times run from noon to noon, so `at 09:00` is the morning after.
-
-### The postmaster's help
-- A *finish* of my plan is made only by adding bags, and adding letters to my bags. It wins with no missed connection. Its routes may be of any length, double back, or change trains sealed at a sorting office. A *best* finish has the fewest bags.
-- `check` changes nothing. It says that my plan needs no help if it wins, even with a miss. Otherwise it counts the bags of a best finish, or if there's none, the bags to scrap.
-- The bags to scrap are the fewest whose loss leaves a plan with a finish. Between two such choices, the oldest bag on which they differ is kept. `hint` names them at once, oldest first.
-- If there's a finish, `hint` takes a best one, which is always the same for the same night, delays and plan. Of its bags that I lack or haven't filled, it picks the one that's hung first, with ties by the station's name.
-- My plan has no say in a tie between best finishes. So while I change it only as he says, and delay nothing, a bag that he has given or filled never needs more.
-- The first hint gives a new bag's station and letters, or says which bag of mine should hold more. The second gives the line to type, and repeats until the plan or a train's times change. Then hints begin afresh.
-- After a win, the postmaster's count is the fewest bags that can win the night, with its trains as they now run.
-- Each reply takes under a second, on any night, with 100 bags in the plan.
 
 ### Changing a plan
-- `put` and `take` leave a bag its label, its rides and its place in ties. Putting in a letter that's there already changes nothing, and taking out the last one scraps the bag. Clashes are allowed.
+- A refused line changes nothing, whatever its command.
+- A plan may have clashes and missed connections, which only show when it's run. An order is refused only if it can't be read, or names a letter or a ride that tonight doesn't have.
+- An order gives its letters one by one, and then its stations in the order of travel. So `1 to 3` can't be read, and nor can `to Crewe by Lark from Ashby`.
+- `put` and `take` leave a bag its label and its rides. Putting in a letter that's there already changes nothing, and taking out the last one scraps the bag.
 - They refuse a line for its form first, then for an unknown letter, and then for an unknown bag. Last, `take` refuses the first letter that isn't in the bag.
 - `put 2 3` and `put 2 in` lack a bag, and get the example. But labels run on to IN and FROM, and while the plan has such a bag, that last word is its label.
 - `scrap` replies with a line for each label, as typed. A repeat counts once, and the first unknown label is refused.
-- A refused line changes nothing.
+
+### The postmaster's help
+- A finish's routes may be of any length, double back, or change trains sealed at a sorting office. A *best* finish has the fewest bags, and my plan has no say in a tie between two of them.
+- `check` changes nothing. It says that my plan needs no help if it wins, even with a miss.
+- Between two choices of as few bags to scrap, the oldest bag on which they differ is kept. `hint` names them at once, oldest first.
+- If there's a finish, `hint` takes a best one, which is always the same for the same night, delays and plan. Of its bags that I lack or haven't filled, it picks the one that's hung first, with ties by the station's name.
+- The first hint gives a new bag's station and letters, or says which bag of mine should hold more. The second gives the line to type, and repeats until the plan or a train's times change. Then hints begin afresh.
+- Each reply takes under a second, on any night, with 100 bags in the plan.
 
 ### Late trains
-- `delay Owl 15` makes the Owl pass each station 15 minutes later than in the night's own timetable. A new delay replaces that train's old one, and several trains may be late at once. `clear` leaves them late.
-- The minutes are from 0 to 60, in digits alone. `+5` gets the example, since delays don't add up.
-- Each bag keeps its label, its letters, its trains and stations, and its place in ties. `show` keeps its trains in the same order.
+- Several trains may be late at once, and `clear` leaves them late. They keep their places in the timetable, and `show` lists them between it and the letters.
+- The minutes are in digits alone. `+5` gets the example, since delays don't add up.
+- "none" can't be cut short, and in `delay none 0` it's read as a train's name.
 - `delay` refuses a line for its form or its minutes first, then for a train that's unknown or isn't running, and last if no plan at all could win with the new times. Spoiling just my own plan is allowed.
-- That last refusal reads `No plan could win the night with the Lark running 6 minutes late.` Even `delay Owl 0` gets it, if another late train needs the Owl to wait. For a delay of 0, a second line points to `delay none`.
-- `delay none` puts every train back on time at once, and is never refused, even if no train is late. It keeps the plan as any delay does, and hints begin afresh only if some train's times change. "none" can't be cut short, and in `delay none 0` it's read as a train's name.
-- While any train is late, `show` has a `Running late` list between the trains and the letters, in the timetable's order.
+- That last refusal reads `No plan could win the night with the Lark running 6 minutes late.` Even `delay Owl 0` gets it, if another late train needs the Owl to wait, and then a second line points to `delay none`.
