@@ -925,3 +925,239 @@ test "the postmaster mends six bags on the night with the most routes" {
     The postmaster would say: scrap B C D F
     """)
 }
+
+test "a night that doesn't exist is refused, and the next one starts afresh" {
+  play(1, """
+    > bag 1 a l c
+    Bag A: 1 from Ashby by Lark to Crewe
+    > delay Lark 5
+    The Lark is running 5 minutes late.
+    > hint
+    Bag A should hold more.
+    Ask again for its letters.
+    > night 0
+    There's no such night.
+    > night x
+    There's no such night.
+    > night
+    Try it like this: night 3
+    > next 2
+    Try it like this: next
+    > hint
+    The postmaster would say: put 2 in A
+    > plan
+    Bag A: 1 from Ashby by Lark to Crewe
+    Not in any bag: 2 3
+    > next
+    NIGHT 2: Changing trains
+    A sealed bag can change trains anywhere: add "by TRAIN to STATION" to its order.
+    It goes on the hook 10 minutes before its train, so it must have landed by then.
+    A station has one hook, and a hook holds one bag.
+
+      Ashby ------ Brook ------ Crewe
+                     |
+                   Derby
+
+    Trains
+      Lark    22:00 Ashby   22:20 Brook   22:40 Crewe
+      Meteor  22:25 Ashby   22:45 Brook   23:05 Crewe
+      Nomad   22:25 Brook   22:45 Derby
+      Owl     22:50 Brook   23:10 Derby
+
+    Letters
+      1  Ashby to Crewe by 23:15
+      2  Ashby to Derby by 23:15
+    > plan
+    Not in any bag: 1 2
+    > hint
+    The postmaster has a bag from Ashby that holds just 2.
+    Ask again for its trains.
+    > bag 1 a m c
+    Bag A: 1 from Ashby by Meteor to Crewe
+    > board Ashby
+    Trains through Ashby
+      22:00 Lark    starts here  for Brook, Crewe
+      22:25 Meteor  starts here  for Brook, Crewe
+    """)
+}
+
+test "each mistake in an order has its own refusal" {
+  play(3, """
+    > bag 1 a l
+    Give the letters, a station, a train and a drop: bag 1 2 from Ashby by Lark to Crewe
+    > bag 1 to 3 a l b
+    Give the letters, a station, a train and a drop: bag 1 2 from Ashby by Lark to Crewe
+    > bag 1 to Brook by Lark from Ashby
+    Give the letters, a station, a train and a drop: bag 1 2 from Ashby by Lark to Crewe
+    > bag 5 a l b
+    There's no letter 5 tonight.
+    > bag 1 a l Goole
+    There's no station called "goole" on tonight's map.
+    > bag 1 a Zephyr b
+    There's no train called "zephyr".
+    > bag 1 a Swift b
+    The Swift isn't running tonight.
+    > bag 1 a l d
+    The Lark doesn't pass Derby.
+    > bag 1 b l a
+    The Lark doesn't run from Brook to Ashby.
+    > at 24:00
+    Give a time such as 23:15 or 00:40.
+    > bag 3, 1 and 3 at ASH on the Lark to Brook*
+    Bag A: 1 3 from Ashby by Lark to Brook
+    > plan
+    Bag A: 1 3 from Ashby by Lark to Brook
+    Not in any bag: 2 4
+    """)
+}
+
+test "a mixed bag stays sealed where there's no sorting office" {
+  play(2, """
+    > bag 1 2 a l b
+    Bag A: 1 2 from Ashby by Lark to Brook
+    > bag 1 a l c
+    Bag B: 1 from Ashby by Lark to Crewe
+    > bag 2 b o d
+    Bag C: 2 from Brook by Owl to Derby
+    > run
+    Letter 1, Ashby to Crewe by 23:15: NOT DELIVERED, sealed in bag A at Brook
+      22:00 Ashby, in bag A on the Lark
+      22:00 MISSED the Lark at Ashby (bag B):
+            at 21:50 the letter was in bag A on the hook at Ashby
+      22:20 Brook, left sealed, as there's no sorting office
+    Letter 2, Ashby to Derby by 23:15: NOT DELIVERED, sealed in bag A at Brook
+      22:00 Ashby, in bag A on the Lark
+      22:20 Brook, left sealed, as there's no sorting office
+      22:50 MISSED the Owl at Brook (bag C):
+            at 22:40 the letter was sealed in bag A at Brook
+
+    On time: 0 of 2. Change the plan, and run it again.
+    > at 09:00
+    At 09:00
+      Letter 1 is sealed in bag A at Brook
+      Letter 2 is sealed in bag A at Brook
+    """)
+}
+
+test "a run tells of a late letter, a hook that's taken and a drop that's taken" {
+  play(5, """
+    > bag 1 a l d
+    Bag A: 1 from Ashby by Lark to Derby
+    > bag 4 b l d
+    Bag B: 4 from Brook by Lark to Derby
+    > bag 1 d o b
+    Bag C: 1 from Derby by Owl to Brook
+    > bag 2 a l b
+    Bag D: 2 from Ashby by Lark to Brook
+    > run
+    Letter 1, Ashby to Brook by 23:00: LATE by 30 minutes
+      22:00 Ashby, in bag A on the Lark
+      22:40 Derby, sorted
+      23:10 Derby, in bag C on the Owl
+      23:30 Brook, delivered
+    Letter 2, Ashby to Crewe by 00:00: NOT DELIVERED, waiting at Ashby
+      22:00 MISSED the Lark at Ashby (bag D):
+            bag A was on the hook at 21:50
+    Letter 3, Brook to Crewe by 00:00: NOT DELIVERED, waiting at Brook
+    Letter 4, Brook to Derby by 23:00: NOT DELIVERED, in bag B on the Lark
+      22:20 Brook, in bag B on the Lark
+      22:40 MISSED the drop at Derby: bag A had the net
+
+    On time: 0 of 4. Change the plan, and run it again.
+    > at 23:20
+    At 23:20
+      Letter 1 is in bag C on the Owl
+      Letter 2 is waiting at Ashby
+      Letter 3 is waiting at Brook
+      Letter 4 is in bag B on the Lark
+    """)
+}
+
+test "labels run on past Z, and start again only after clear" {
+  copies = "ABCDEFGHIJKLMNOPQRSTUVWXYZ".char_list().map(label => {
+    "> bag 1 a l c\nBag {label}: 1 from Ashby by Lark to Crewe\n"
+  })
+
+  play(
+    1,
+    copies.join("") + """
+      > bag 3 b o a
+      Bag AA: 3 from Brook by Owl to Ashby
+      > hint
+      The postmaster would say: scrap B C D E F G H I J K L M N O P Q R S T U V W X Y Z
+      > put 2 in aa
+      Bag AA: 2 3 from Brook by Owl to Ashby
+      > take 2 3 from AA
+      Scrapped bag AA.
+      > bag 3 b o a
+      Bag AB: 3 from Brook by Owl to Ashby
+      > clear
+      The plan is empty.
+      > bag 3 b o a
+      Bag A: 3 from Brook by Owl to Ashby
+      """,
+  )
+}
+
+test "of night 57's best finishes, the hints always lead to the same one" {
+  play(57, """
+    > hint
+    The postmaster has a bag from Ashby that holds just 2.
+    Ask again for its trains.
+    > hint
+    The postmaster would say: bag 2 from Ashby by Lark to Derby
+    > bag 2 from Ashby by Lark to Derby
+    Bag A: 2 from Ashby by Lark to Derby
+    > hint
+    The postmaster has a bag from Ashby that holds just 1.
+    Ask again for its trains.
+    > hint
+    The postmaster would say: bag 1 from Ashby by Meteor to Crewe
+    > bag 1 from Ashby by Meteor to Crewe
+    Bag B: 1 from Ashby by Meteor to Crewe
+    > hint
+    The postmaster has a bag from Eling that holds just 5.
+    Ask again for its trains.
+    > hint
+    The postmaster would say: bag 5 from Eling by Meteor to Derby
+    > bag 5 from Eling by Meteor to Derby
+    Bag C: 5 from Eling by Meteor to Derby
+    > hint
+    The postmaster has a bag from Fleet that holds just 7 9.
+    Ask again for its trains.
+    > hint
+    The postmaster would say: bag 7 9 from Fleet by Nomad to Brook
+    > bag 7 9 from Fleet by Nomad to Brook
+    Bag D: 7 9 from Fleet by Nomad to Brook
+    > hint
+    The postmaster has a bag from Ashby that holds just 4.
+    Ask again for its trains.
+    > hint
+    The postmaster would say: bag 4 from Ashby by Owl to Brook
+    > bag 4 from Ashby by Owl to Brook
+    Bag E: 4 from Ashby by Owl to Brook
+    > hint
+    The postmaster has a bag from Fleet that holds just 6 8.
+    Ask again for its trains.
+    > hint
+    The postmaster would say: bag 6 8 from Fleet by Raven to Ashby
+    > bag 6 8 from Fleet by Raven to Ashby
+    Bag F: 6 8 from Fleet by Raven to Ashby
+    > hint
+    The postmaster has a bag from Brook that holds just 4 9.
+    Ask again for its trains.
+    > hint
+    The postmaster would say: bag 4 9 from Brook by Swift to Goole
+    > bag 4 9 from Brook by Swift to Goole
+    Bag G: 4 9 from Brook by Swift to Goole
+    > hint
+    The postmaster has a bag from Ashby that holds just 3 8.
+    Ask again for its trains.
+    > hint
+    The postmaster would say: bag 3 8 from Ashby by Swift to Eling
+    > bag 3 8 from Ashby by Swift to Eling
+    Bag H: 3 8 from Ashby by Swift to Eling
+    > hint
+    Your plan needs no help. Type "run".
+    """)
+}
