@@ -1,7 +1,7 @@
 import ./lessons
 import ./orders
-import ./player
 import ./railway { Train }
+import ./routes_model
 
 fn finishes(plan: [Str], bags: [Str]) -> Bool {
   tonight = lessons.lesson(1) else panic("there's a first lesson")
@@ -41,7 +41,7 @@ test "a night isn't rescheduled if its letters can only get there one at a time"
   // The Lark would pass Ashby nine minutes before the Meteor, and the two letters need one each.
   tonight = lessons.lesson(2) else panic("there's a second lesson")
   network = with_late_train(tonight, :lark, 16)
-  expect tonight.letters.all(letter => not player.ways_alone(network, letter).is_empty())
+  expect tonight.letters.all(letter => not routes_model.ways_alone(network, letter).is_empty())
   expect rescheduled(tonight, network) is none
 }
 
@@ -51,7 +51,7 @@ test "with any one delay, a lesson is rescheduled exactly if the model has a win
     for minutes in 0..=60 {
       network = with_late_train(tonight, service.train, minutes)
       expect (rescheduled(tonight, network) is none)
-        == player.every_win(network, tonight.letters).is_empty()
+        == routes_model.every_win(network, tonight.letters).is_empty()
     }
   }
 }

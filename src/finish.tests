@@ -1,10 +1,10 @@
 import random
-import ./oracle { Oracle }
+import ./advice_model { AdviceModel }
 
 test "a best finish is one of the model's, and there's none only if the model has none" {
   set_time_limit(120s)
   number = each(1..=90)
-  model = Oracle.new(oracle.sample_night(number))
+  model = AdviceModel.new(advice_model.sample_night(number))
   chart = Chart.new(model.tonight.network, model.tonight.letters)
   var rng = random.new(number)
   for round in 0..40 {

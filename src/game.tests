@@ -1,8 +1,8 @@
 import random
-import ./model { World }
-import ./oracle { Oracle }
-import ./player
+import ./advice_model { AdviceModel }
+import ./night_model { World }
 import ./railway { Network, Train, service }
+import ./routes_model
 import ./sample
 
 fn Game.said(edit self, line: Str) -> Text {
@@ -240,7 +240,7 @@ test "from any start, the postmaster keeps to one finish for as long as his hint
       services = copy game.tonight.network.services
       _ = game.said("delay {services[rng.below(services.size)].train.name} {5 * rng.below(4)}")
       letter = game.tonight.letters[rng.below(game.tonight.letters.size)]
-      ways = player.ways_alone(game.tonight.network, letter)
+      ways = routes_model.ways_alone(game.tonight.network, letter)
       bag = Bag { label: "", letters: [letter], rides: ways[rng.below(ways.size)][0] }
       _ = game.said("bag {orders.format_bag(bag)}")
     }
@@ -314,7 +314,7 @@ fn line_towards(plan: [Bag], finish: [Bag]) -> Text {
 test "from any plan, check and hint agree with the model at each step, and the hints win" {
   set_time_limit(120s)
   var game = Game.new(each(1..=40)), rng = random.new(game.number)
-  model = Oracle.new(game.tonight)
+  model = AdviceModel.new(game.tonight)
   for size in [0, 1, 2, 4, 8, 100] {
     _ = game.said("clear")
     for bag in model.random_plan(edit rng, size) {
@@ -327,7 +327,7 @@ test "from any plan, check and hint agree with the model at each step, and the h
 }
 
 // Does what the hints say until the night is won, and compares each reply with the model's.
-fn Game.follow_hints_beside(edit self, model: Oracle) {
+fn Game.follow_hints_beside(edit self, model: AdviceModel) {
   while not @outcome().is_won(@tonight.letters) {
     finishes = model.best_finishes(@plan)
     lost = model.scrapped(@plan).map(bag => bag.label)
@@ -408,7 +408,9 @@ fn Game.run_beside_model(edit self, edit rng: random.Rng) {
   var world = World.new(network.offices, network.services, letters, @plan)
   for now in 0..24 * 60 {
     world.tick(now)
-    if rng.chance(0.02) { expect @said("at {model.hour(now)}") == world.snapshot(now) }
+    if rng.chance(0.02) {
+      expect @said("at {night_model.hour(now)}") == world.snapshot(now)
+    }
   }
 
   (journeys, some(verdict)) = @said("run").cut_text("\n\n") else panic("a run has a verdict")
@@ -432,7 +434,7 @@ test "a late letter isn't counted as on time" {
 test "each of the first invented nights needs a wrong way and a shared bag" {
   set_time_limit(120s)
   tonight = Game.new(each(lessons.count + 1..=500)).tonight
-  expect not player.can_win(tonight, each(:never_sets_off_away, :never_shares_a_bag))
+  expect not routes_model.can_win(tonight, each(:never_sets_off_away, :never_shares_a_bag))
 }
 
 test "a new delay replaces the train's old one, and leaves the other trains and the letters" {
@@ -584,7 +586,7 @@ test "random delays are refused only if the model has no win, and all commands g
     wanted[train] = rng.below([1, 6, 16, 61][rng.below(4)])
     network = model_timetable(own.network, wanted)
     said = game.said("delay {train.name} {wanted[train]}")
-    if player.every_win(network, own.letters).is_empty() {
+    if routes_model.every_win(network, own.letters).is_empty() {
       expect said.starts_with("No plan could win the night") and game == before
       expect said.contains("delay none") == (wanted[train] == 0)
       continue
@@ -605,6 +607,6 @@ test "random delays are refused only if the model has no win, and all commands g
     expect back.tonight == own and back.plan == game.plan_typed_on(own.network)
 
     game.run_beside_model(edit rng)
-    game.follow_hints_beside(Oracle.new(game.tonight))
+    game.follow_hints_beside(AdviceModel.new(game.tonight))
   }
 }

@@ -1,5 +1,5 @@
 import ./night
-import ./player
+import ./routes_model
 
 test "an invented night has its full post, and its plan misses nothing" (level: Level, seed: Int) {
   tonight = invent(level, seed)
@@ -17,9 +17,9 @@ test "an invented night has its full post, and its plan misses nothing" (level: 
 }
 
 fn expect_no_easy_win(tonight: Puzzle) {
-  expect player.can_win(tonight, :no_handicap)
-  expect not player.can_win(tonight, :never_sets_off_away)
-  expect not player.can_win(tonight, :never_shares_a_bag)
+  expect routes_model.can_win(tonight, :no_handicap)
+  expect not routes_model.can_win(tonight, :never_sets_off_away)
+  expect not routes_model.can_win(tonight, :never_shares_a_bag)
 }
 
 test "no invented night is won without a wrong way, or without a shared bag" (

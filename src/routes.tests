@@ -1,8 +1,8 @@
 import ./clock
 import ./lessons
 import ./night
-import ./player
 import ./postmaster { Level }
+import ./routes_model
 import ./sample
 
 fn letter_for(route: Route, number: Int) -> Letter {
@@ -62,7 +62,7 @@ test "a letter's routes are all the ways that the night delivers it by" (level: 
   tonight = postmaster.invent(level, seed)
   for letter in tonight.letters {
     routes = every_route_for(tonight.network, letter)
-    ways = player.ways_alone(tonight.network, letter)
+    ways = routes_model.ways_alone(tonight.network, letter)
     expect routes.size == ways.size
     expect ways.all(way => routes.any(route => route.stages.map(stage => copy stage[..]) == way))
   }

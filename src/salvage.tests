@@ -1,10 +1,10 @@
 import random
-import ./oracle { Oracle }
+import ./advice_model { AdviceModel }
 
 test "the bags to scrap are the model's" {
   set_time_limit(120s)
   number = each(1..=90)
-  model = Oracle.new(oracle.sample_night(number))
+  model = AdviceModel.new(advice_model.sample_night(number))
   chart = Chart.new(model.tonight.network, model.tonight.letters)
   var rng = random.new(number)
   for size in [0, 1, 2, 3, 4, 5, 6, 8, 12, 20, 40, 100] {

@@ -2,20 +2,24 @@
 // with no missed connection, and reads its answers from the list.
 import random { Rng }
 import ./lessons
-import ./player { Way }
 import ./postmaster { Level }
 import ./puzzle { Puzzle }
 import ./railway { Bag }
+import ./routes_model { Way }
 
-pub type Oracle {
+pub type AdviceModel {
   pub readonly tonight: Puzzle,
   wins: List<List<Bag>>,
   ways_alone: List<List<Way>>,  // by letter
 }
 
-pub fn Oracle.new(tonight: Puzzle) -> Oracle {
-  ways_alone = tonight.letters.map(letter => player.ways_alone(tonight.network, letter))
-  Oracle { tonight, wins: player.every_win(tonight.network, tonight.letters), ways_alone }
+pub fn AdviceModel.new(tonight: Puzzle) -> AdviceModel {
+  ways_alone = tonight.letters.map(letter => routes_model.ways_alone(tonight.network, letter))
+  AdviceModel {
+    tonight,
+    wins: routes_model.every_win(tonight.network, tonight.letters),
+    ways_alone,
+  }
 }
 
 // Returns a lesson, or else a night of any level.
@@ -23,7 +27,7 @@ pub fn sample_night(number: Int) -> Puzzle {
   lessons.lesson(number) else postmaster.invent(Level.all[number % 3], number)
 }
 
-pub fn Oracle.best_finishes(self, plan: [Bag]) -> List<List<Bag>> {
+pub fn AdviceModel.best_finishes(self, plan: [Bag]) -> List<List<Bag>> {
   finishes = @wins.filter(win => not survivors(plan, win).has(false))
   fewest = finishes.map(win => win.size).min()
   finishes.filter(win => win.size == fewest)
@@ -31,7 +35,7 @@ pub fn Oracle.best_finishes(self, plan: [Bag]) -> List<List<Bag>> {
 
 // The fewest bags whose loss leaves a plan with a finish. In a tie, the oldest on which the choices
 // differ is kept, and true sorts after false.
-pub fn Oracle.scrapped(self, plan: [Bag]) -> List<Bag> {
+pub fn AdviceModel.scrapped(self, plan: [Bag]) -> List<Bag> {
   choices = @wins.map(win => survivors(plan, win))
   kept = choices.max_by(choice => (choice.count(is_kept => is_kept), choice[..]))
     else panic("every night can be won")
@@ -59,7 +63,7 @@ fn survivors(plan: [Bag], win: [Bag]) -> List<Bool> {
 
 // Most of the bags come from one win. The rest come from other wins, or would only do for a letter
 // that had the night to itself, or have a letter that doesn't belong.
-pub fn Oracle.random_plan(self, edit rng: Rng, size: Size) -> List<Bag> {
+pub fn AdviceModel.random_plan(self, edit rng: Rng, size: Size) -> List<Bag> {
   letters = @tonight.letters
   var favorite = copy @wins[rng.below(@wins.size)]
   rng.shuffle(edit favorite)

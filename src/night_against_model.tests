@@ -1,7 +1,7 @@
 // Compares the night, and the text that the player reads, with the model on random plans.
 import random
-import ./model { World }
 import ./night
+import ./night_model { World }
 import ./railway { Bag, Letter, Pass, Ride, Service, Station, Train }
 import ./report
 

@@ -1,6 +1,6 @@
-// A player who tries everything, as a check on the postmaster's search. It knows nothing of
-// routes.stet: a letter may double back, or stay sealed at a sorting office, and only the night
-// itself says whether a plan wins.
+// A slow model of a letter's routes, and of which routes win together. It tries everything, and
+// knows nothing of routes.stet: a letter may double back, or stay sealed at a sorting office, and
+// only the night itself says whether a plan wins.
 import ./night
 import ./puzzle { Puzzle }
 import ./railway { Bag, Letter, Network, Ride, Station }
