@@ -15,10 +15,10 @@ pub type NightNumber = Int where it >= 1
 pub type Reply = say(Text) | nothing | goodbye
 
 pub type Game {
-  number: NightNumber,
-  tonight: Puzzle,  // Its trains are as they now run, and every command goes by them.
+  pub readonly number: NightNumber,
+  pub readonly tonight: Puzzle,  // Its trains are as they now run, and every command goes by them.
   on_time: Puzzle,  // The same night with its own timetable, which delays are counted from.
-  plan: List<Bag> = [],
+  pub readonly plan: List<Bag> = [],
   bags_made: Size = 0,       // Labels aren't used again after a bag is scrapped.
   has_hinted: Bool = false,  // The first hint has been given since the plan or a train changed.
 }
@@ -221,7 +221,7 @@ fn Game.list_plan(self) -> Text {
   lines.join("\n")
 }
 
-fn Game.outcome(self) -> Night { night.run(@tonight.network.offices, @plan) }
+pub fn Game.outcome(self) -> Night { night.run(@tonight.network.offices, @plan) }
 
 fn Game.look_at(self, word: Str) -> Text {
   time = clock.parse(word) else fail Refusal { message: "Give a time such as 23:15 or 00:40." }

@@ -4,110 +4,109 @@ import ./night_model { World }
 import ./railway { Network, Train, service }
 import ./routes_model
 import ./sample
-
-fn Game.said(edit self, line: Str) -> Text {
-  :say(text) = @answer(line) else panic("the game answers this line")
-  text
+import ./typing {
+  FollowedHint, enter, follow_hint, follow_hints_to_a_win, is_won, order, order_at_random, said,
 }
 
 test "the first night is won by its briefing's bag and one more" {
   var game = Game.new(1)
-  expect game.said("bag 1 2 from Ashby by Lark to Crewe")
+  expect said(edit game, "bag 1 2 from Ashby by Lark to Crewe")
     == "Bag A: 1 2 from Ashby by Lark to Crewe"
-  expect game.said("run").ends_with("On time: 2 of 3. Change the plan, and run it again.")
-  _ = game.said("bag 3 b o a")
-  expect game.said("RUN")
+  expect said(edit game, "run").ends_with("On time: 2 of 3. Change the plan, and run it again.")
+  enter(edit game, ["bag 3 b o a"])
+  expect said(edit game, "RUN")
     .contains("Every letter is on time! You used 2 bags, and the postmaster used 2.")
 }
 
 test "scrapping a bag leaves the other labels alone" {
   var game = Game.new(1)
-  for line in ["bag 1 a l c", "bag 2 a l b"] { _ = game.said(line) }
-  expect game.said("scrap a") == "Scrapped bag A."
-  expect game.said("scrap a") == "There's no bag \"A\" in the plan."
-  expect game.said("bag 3 b o a").starts_with("Bag C:")
-  expect game.said("plan") == """
+  enter(edit game, ["bag 1 a l c", "bag 2 a l b"])
+  expect said(edit game, "scrap a") == "Scrapped bag A."
+  expect said(edit game, "scrap a") == "There's no bag \"A\" in the plan."
+  expect said(edit game, "bag 3 b o a").starts_with("Bag C:")
+  expect said(edit game, "plan") == """
     Bag B: 2 from Ashby by Lark to Brook
     Bag C: 3 from Brook by Owl to Ashby
     Not in any bag: 1
     """
-  _ = game.said("clear")
-  expect game.said("plan") == "Not in any bag: 1 2 3"
+  enter(edit game, ["clear"])
+  expect said(edit game, "plan") == "Not in any bag: 1 2 3"
 }
 
 test "several bags are scrapped as typed, or else none is" {
   var game = Game.new(1)
-  for line in ["bag 1 a l c", "bag 2 a l b", "bag 3 b o a"] { _ = game.said(line) }
+  enter(edit game, ["bag 1 a l c", "bag 2 a l b", "bag 3 b o a"])
   before = copy game
-  expect game.said("scrap A Z Y") == "There's no bag \"Z\" in the plan."
+  expect said(edit game, "scrap A Z Y") == "There's no bag \"Z\" in the plan."
   expect game == before
-  expect game.said("scrap c, a, C") == "Scrapped bag C.\nScrapped bag A."
+  expect said(edit game, "scrap c, a, C") == "Scrapped bag C.\nScrapped bag A."
   expect game.plan == [before.plan[1]]
 }
 
 test "letters are put in a bag and taken out, and taking the last one scraps it" {
   var game = Game.new(3)
-  _ = game.said("bag 2 a l b")
-  expect game.said("put 3, 1 3 a") == "Bag A: 1 2 3 from Ashby by Lark to Brook"
+  enter(edit game, ["bag 2 a l b"])
+  expect said(edit game, "put 3, 1 3 a") == "Bag A: 1 2 3 from Ashby by Lark to Brook"
   before = copy game
-  expect game.said("put 1 in A") == "Bag A: 1 2 3 from Ashby by Lark to Brook"
+  expect said(edit game, "put 1 in A") == "Bag A: 1 2 3 from Ashby by Lark to Brook"
   expect game == before
-  expect game.said("take 2 2 from A") == "Bag A: 1 3 from Ashby by Lark to Brook"
-  expect game.said("plan") == "Bag A: 1 3 from Ashby by Lark to Brook\nNot in any bag: 2 4"
-  expect game.said("take 3 1 A") == "Scrapped bag A."
-  expect game.said("plan") == "Not in any bag: 1 2 3 4"
+  expect said(edit game, "take 2 2 from A") == "Bag A: 1 3 from Ashby by Lark to Brook"
+  expect said(edit game, "plan") == "Bag A: 1 3 from Ashby by Lark to Brook\nNot in any bag: 2 4"
+  expect said(edit game, "take 3 1 A") == "Scrapped bag A."
+  expect said(edit game, "plan") == "Not in any bag: 1 2 3 4"
 }
 
 test "a bag that's refilled keeps its place in a tie" {
   var game = Game.new(1)
-  for line in ["bag 3 a l c", "bag 2 a l b", "put 1 in A", "take 3 from A"] { _ = game.said(line) }
-  expect game.said("run").contains("(bag B):\n        bag A was on the hook at 21:50")
+  enter(edit game, ["bag 3 a l c", "bag 2 a l b", "put 1 in A", "take 3 from A"])
+  expect said(edit game, "run").contains("(bag B):\n        bag A was on the hook at 21:50")
 }
 
 test "put and take refuse a form, then a letter, then a bag, and change nothing" {
   var game = Game.new(3)
-  _ = game.said("bag 1 2 a l b")
+  enter(edit game, ["bag 1 2 a l b"])
   before = copy game
   for rest in ["", "A", "in A", "9", "2 3", "9 in", "9 from Z", "1 to 3 in A", "3 in A B", "A 3"] {
-    expect game.said("put {rest}") == "Try it like this: put 2 3 in A"
+    expect said(edit game, "put {rest}") == "Try it like this: put 2 3 in A"
   }
 
   for rest in ["", "A", "from A", "2", "2 from", "2 in A", "1 and 2 from A", "2 from from A"] {
-    expect game.said("take {rest}") == "Try it like this: take 2 from A"
+    expect said(edit game, "take {rest}") == "Try it like this: take 2 from A"
   }
 
   for command in ["put", "take"] {
-    expect game.said("{command} 4 9 8 Z") == "There's no letter 9 tonight."
-    expect game.said("{command} 4 Z") == "There's no bag \"Z\" in the plan."
+    expect said(edit game, "{command} 4 9 8 Z") == "There's no letter 9 tonight."
+    expect said(edit game, "{command} 4 Z") == "There's no bag \"Z\" in the plan."
   }
 
-  expect game.said("take 2 4 3 from A") == "Letter 4 isn't in bag A."
+  expect said(edit game, "take 2 4 3 from A") == "Letter 4 isn't in bag A."
   expect game == before
 }
 
 test "a bag may be called IN" {
   var game = Game.new(1)
-  for _ in 0..248 { _ = game.said("bag 1 a l c") }
-  expect game.said(each("put 2 in", "put 2 in IN")) == "Bag IN: 1 2 from Ashby by Lark to Crewe"
+  for _ in 0..248 { enter(edit game, ["bag 1 a l c"]) }
+  expect said(edit game, each("put 2 in", "put 2 in IN"))
+    == "Bag IN: 1 2 from Ashby by Lark to Crewe"
 }
 
 test "another night starts with an empty plan" {
   var game = Game.new(1)
-  _ = game.said("bag 1 a l c")
-  expect game.said("next").starts_with("NIGHT 2: Changing trains")
-  expect game.said("plan") == "Not in any bag: 1 2"
-  expect game.said("night 4").starts_with("NIGHT 4: The wrong way")
+  enter(edit game, ["bag 1 a l c"])
+  expect said(edit game, "next").starts_with("NIGHT 2: Changing trains")
+  expect said(edit game, "plan") == "Not in any bag: 1 2"
+  expect said(edit game, "night 4").starts_with("NIGHT 4: The wrong way")
 }
 
 test "a line that's refused changes nothing" {
   var game = Game.new(1)
-  _ = game.said("bag 1 a l c")
+  enter(edit game, ["bag 1 a l c"])
   before = copy game
-  expect game.said(each("night 0", "night x", "night 99999999999999999999"))
+  expect said(edit game, each("night 0", "night x", "night 99999999999999999999"))
     == "There's no such night."
-  expect game.said("scrap") == "Try it like this: scrap A"
-  expect game.said("bag 1 c l a") == "The Lark doesn't run from Crewe to Ashby."
-  expect game.said("sing") == "I don't know \"sing\". Type \"help\" for the commands."
+  expect said(edit game, "scrap") == "Try it like this: scrap A"
+  expect said(edit game, "bag 1 c l a") == "The Lark doesn't run from Crewe to Ashby."
+  expect said(edit game, "sing") == "I don't know \"sing\". Type \"help\" for the commands."
   expect game == before
 }
 
@@ -118,51 +117,49 @@ test "any line at all gets an answer" (command: Command, rest: Text) {
 
 test "each night is won by typing in the postmaster's bags, and fits an 80-column screen" {
   var game = Game.new(each(1..=200))
-  for bag in copy game.tonight.solution { _ = game.said("bag {orders.format_bag(bag)}") }
-  expect game.said("run").contains("Every letter is on time!")
+  for bag in copy game.tonight.solution { order(edit game, bag) }
+  expect said(edit game, "run").contains("Every letter is on time!")
   for command in ["show", "run", "help"] {
-    expect game.said(command).lines().all(line => line.size <= 80)
+    expect said(edit game, command).lines().all(line => line.size <= 80)
   }
-}
-
-fn Game.enter(edit self, lines: [Str]) {
-  for line in lines { _ = @said(line) }
 }
 
 test "the postmaster's count is the fewest bags that can win, and not what he first thought of" {
   var game = Game.new(14)
-  game.enter(["bag 7 g l e", "bag 3 d m b p e", "bag 1 2 d o f", "bag 4 f o g v a", "bag 6 g s b"])
-  game.enter(["bag 1 f s a", "bag 2 5 f v b"])
+  enter(edit game, [
+    "bag 7 g l e", "bag 3 d m b p e", "bag 1 2 d o f", "bag 4 f o g v a", "bag 6 g s b",
+  ])
+  enter(edit game, ["bag 1 f s a", "bag 2 5 f v b"])
   expect game.tonight.solution.size == 7
-  expect game.said("run").contains("You used 7 bags, and the postmaster used 6.")
+  expect said(edit game, "run").contains("You used 7 bags, and the postmaster used 6.")
 }
 
 test "check counts a best finish, or else the bags to scrap, and changes nothing" {
   var game = Game.new(5)
-  game.enter(["bag 2 a l d", "bag 3 4 b l d", "bag 2 a l b m d", "bag 1 a l b"])
+  enter(edit game, ["bag 2 a l d", "bag 3 4 b l d", "bag 2 a l b m d", "bag 1 a l b"])
   before = copy game
-  expect game.said("check") == "Your plan has gone wrong. The postmaster would scrap 2 bags."
-  expect game.said("check 1") == "Try it like this: check"
+  expect said(edit game, "check") == "Your plan has gone wrong. The postmaster would scrap 2 bags."
+  expect said(edit game, "check 1") == "Try it like this: check"
   expect game == before
-  _ = game.said("scrap A D")
-  expect game.said("check") == "Your plan can still win, with 4 bags in all."
+  enter(edit game, ["scrap A D"])
+  expect said(edit game, "check") == "Your plan can still win, with 4 bags in all."
 }
 
 test "a plan that wins with a miss needs no help" {
   var game = Game.new(1)
-  game.enter(["bag 1 a l c", "bag 2 a l b", "bag 3 b o a"])
-  expect game.said("check") == "Your plan has gone wrong. The postmaster would scrap 1 bag."
-  _ = game.said("put 2 in A")
-  expect game.said("check") == "Your plan needs no help. Type \"run\"."
-  expect game.said("run").contains("You used 3 bags, and the postmaster used 2.")
+  enter(edit game, ["bag 1 a l c", "bag 2 a l b", "bag 3 b o a"])
+  expect said(edit game, "check") == "Your plan has gone wrong. The postmaster would scrap 1 bag."
+  enter(edit game, ["put 2 in A"])
+  expect said(edit game, "check") == "Your plan needs no help. Type \"run\"."
+  expect said(edit game, "run").contains("You used 3 bags, and the postmaster used 2.")
 }
 
 test "a finish may take a long route, and stay sealed at a sorting office" {
   var game = Game.new(1016)
-  game.enter(["bag 4 e o h m d", "bag 4 5 8 d p g w e v b"])
-  expect game.said("check") == "Your plan can still win, with 8 bags in all."
-  _ = game.said("bag 4 e o h m d")
-  expect game.said("check") == "Your plan has gone wrong. The postmaster would scrap 1 bag."
+  enter(edit game, ["bag 4 e o h m d", "bag 4 5 8 d p g w e v b"])
+  expect said(edit game, "check") == "Your plan can still win, with 8 bags in all."
+  enter(edit game, ["bag 4 e o h m d"])
+  expect said(edit game, "check") == "Your plan has gone wrong. The postmaster would scrap 1 bag."
 }
 
 test "help lists the commands that change and check a plan" {
@@ -171,44 +168,28 @@ test "help lists the commands that change and check a plan" {
 
 test "the last night has no next" {
   var game = Game.new(Int.max_value())
-  expect game.said("next") == "There's no such night."
+  expect said(edit game, "next") == "There's no such night."
 }
 
 test "a hint gives a bag's letters first, and its trains next" {
   var game = Game.new(4)
-  expect game.said("hint")
+  expect said(edit game, "hint")
     == "The postmaster has a bag from Brook that holds just 1 3.\nAsk again for its trains."
-  expect game.said("hint") == "The postmaster would say: bag 1 3 from Brook by Lark to Ashby"
+  expect said(edit game, "hint") == "The postmaster would say: bag 1 3 from Brook by Lark to Ashby"
 }
 
-// Does what the hints say, and returns the first that isn't about a missing bag.
-fn Game.follow_hints(edit self) -> Text {
-  loop {
-    hint = @said("hint")
-    if hint.strip_prefix("The postmaster would say: ") is some(order) { _ = @said(order) }
-    if not hint.starts_with("The postmaster") { return hint }
-  }
-}
-
-test "following the hints wins the night" {
+test "from an empty plan, the hints win the night just by adding bags" {
   var game = Game.new(each(1..=30))
-  expect game.follow_hints() == "Your plan needs no help. Type \"run\"."
-}
-
-// Types what the postmaster would say, and returns that line and its reply.
-fn Game.obey_hint(edit self) -> (Text, Text) {
-  _ = @said("hint")
-  line = copy @said("hint").trim_prefix("The postmaster would say: ")
-  (line, @said(line))
+  expect follow_hints_to_a_win(edit game).all(hint => hint.line.starts_with("bag "))
+  expect said(edit game, "hint") == "Your plan needs no help. Type \"run\"."
 }
 
 // Does what the hints say until the night is won. Returns each line that adds to a bag which the
 // postmaster had already given or filled.
-fn Game.second_thoughts(edit self) -> List<Text> {
+fn second_thoughts(edit game: Game) -> List<Text> {
   var settled = Set<Text>(), lines = List<Text>()
-  while not @outcome().is_won(@tonight.letters) {
-    (line, reply) = @obey_hint()
-    if reply.cut(':') is (bag, some(_)) and not settled.add(bag) { lines.push(line) }
+  for hint in follow_hints_to_a_win(edit game) {
+    if hint.reply.cut(':') is (bag, some(_)) and not settled.add(bag) { lines.push(hint.line) }
   }
 
   lines
@@ -216,18 +197,18 @@ fn Game.second_thoughts(edit self) -> List<Text> {
 
 test "on night 57, no bag that the postmaster gave is said to need more" {
   var game = Game.new(57)
-  expect game.second_thoughts() == []
+  expect second_thoughts(edit game) == []
 }
 
 test "nor is one on night 795, after a first bag of my own" {
   var game = Game.new(795)
-  _ = game.said("bag 4 from Brook by Lark to Ashby")
-  expect game.second_thoughts() == []
+  enter(edit game, ["bag 4 from Brook by Lark to Ashby"])
+  expect second_thoughts(edit game) == []
 }
 
 // The finish that the postmaster has in mind, as its bags' orders in alphabetical order.
-fn Game.finish_in_mind(self) -> List<Text>? {
-  :can_win(finish) = advice.advise(@tonight, @plan) else return none
+fn finish_in_mind(game: Game) -> List<Text>? {
+  :can_win(finish) = advice.advise(game.tonight, game.plan) else return none
   finish.map(bag => orders.format_bag(bag)).sorted()
 }
 
@@ -235,31 +216,31 @@ test "from any start, the postmaster keeps to one finish for as long as his hint
   set_time_limit(120s)
   var game = Game.new(each(1..=300)), rng = random.new(game.number)
   for size in 0..3 {
-    _ = game.said("clear")
+    enter(edit game, ["clear"])
     for _ in 0..size {
       services = copy game.tonight.network.services
-      _ = game.said("delay {services[rng.below(services.size)].train.name} {5 * rng.below(4)}")
+      enter(edit game, ["delay {services[rng.below(services.size)].train.name} {5 * rng.below(4)}"])
       letter = game.tonight.letters[rng.below(game.tonight.letters.size)]
       ways = routes_model.ways_alone(game.tonight.network, letter)
       bag = Bag { label: "", letters: [letter], rides: ways[rng.below(ways.size)][0] }
-      _ = game.said("bag {orders.format_bag(bag)}")
+      order(edit game, bag)
     }
 
-    var first = game.finish_in_mind()
-    while not game.outcome().is_won(game.tonight.letters) {
+    var first = finish_in_mind(game)
+    while not is_won(game) {
       // There's none yet if he begins by scrapping bags.
-      if first is none { first = game.finish_in_mind() }
-      expect game.finish_in_mind() == first
-      _ = game.obey_hint()
+      if first is none { first = finish_in_mind(game) }
+      expect finish_in_mind(game) == first
+      _ = follow_hint(edit game)
     }
   }
 }
 
 test "a hint names the bags that are in the way at once, oldest first" {
   var game = Game.new(5)
-  game.enter(["bag 2 a l d", "bag 3 4 b l d", "bag 2 a l b m d", "bag 1 a l b"])
+  enter(edit game, ["bag 2 a l d", "bag 3 4 b l d", "bag 2 a l b m d", "bag 1 a l b"])
   for _ in 0..2 {
-    expect game.said("hint") == "The postmaster would say: scrap A D"
+    expect said(edit game, "hint") == "The postmaster would say: scrap A D"
   }
 }
 
@@ -267,22 +248,24 @@ const fill_a = "Bag A should hold more.\nAsk again for its letters."
 
 test "the second hint repeats for as long as the plan is the same" {
   var game = Game.new(1)
-  _ = game.said("bag 1 a l c")
-  expect game.said("hint") == fill_a
+  enter(edit game, ["bag 1 a l c"])
+  expect said(edit game, "hint") == fill_a
   for line in ["check", "run", "put 1 in A", "take 2 from A", "scrap A Z", "bag 9 a l c"] {
-    _ = game.said(line)
-    expect game.said("hint") == "The postmaster would say: put 2 in A"
+    enter(edit game, [line])
+    expect said(edit game, "hint") == "The postmaster would say: put 2 in A"
   }
 
-  game.enter(["clear", "hint", "clear"])
-  expect game.said("hint") == "The postmaster would say: bag 1 2 from Ashby by Lark to Crewe"
+  enter(edit game, ["clear", "hint", "clear"])
+  expect said(edit game, "hint") == "The postmaster would say: bag 1 2 from Ashby by Lark to Crewe"
 }
 
 test "hints begin afresh after any change to the plan" {
   var game = Game.new(3)
-  game.enter(["bag 1 2 a l b", "bag 3 b o d", "hint"])
-  _ = game.said(each("bag 4 d m b", "put 3 in A", "take 2 from A", "take 3 B", "scrap B", "clear"))
-  expect game.said("hint").contains("\nAsk again")
+  enter(edit game, ["bag 1 2 a l b", "bag 3 b o d", "hint"])
+  enter(edit game, [
+    each("bag 4 d m b", "put 3 in A", "take 2 from A", "take 3 B", "scrap B", "clear"),
+  ])
+  expect said(edit game, "hint").contains("\nAsk again")
 }
 
 test "of two bags that are hung together, a hint picks by the station's name" {
@@ -316,61 +299,59 @@ test "from any plan, check and hint agree with the model at each step, and the h
   var game = Game.new(each(1..=40)), rng = random.new(game.number)
   model = AdviceModel.new(game.tonight)
   for size in [0, 1, 2, 4, 8, 100] {
-    _ = game.said("clear")
+    enter(edit game, ["clear"])
     for bag in model.random_plan(edit rng, size) {
-      if rng.chance(0.1) { game.order_at_random(edit rng) }
-      _ = game.said("bag {orders.format_bag(bag)}")
+      if rng.chance(0.1) { order_at_random(edit game, edit rng) }
+      order(edit game, bag)
     }
 
-    game.follow_hints_beside(model)
+    follow_hints_beside(edit game, model)
   }
 }
 
 // Does what the hints say until the night is won, and compares each reply with the model's.
-fn Game.follow_hints_beside(edit self, model: AdviceModel) {
-  while not @outcome().is_won(@tonight.letters) {
-    finishes = model.best_finishes(@plan)
-    lost = model.scrapped(@plan).map(bag => bag.label)
-    checked = @said("check")
-    first = @said("hint")
-    line = copy @said("hint").trim_prefix("The postmaster would say: ")
+fn follow_hints_beside(edit game: Game, model: AdviceModel) {
+  while not is_won(game) {
+    before = copy game.plan
+    finishes = model.best_finishes(before)
+    lost = model.scrapped(before).map(bag => bag.label)
+    checked = said(edit game, "check")
+    FollowedHint { first, line, .. } = follow_hint(edit game)
     if finishes.first() is some(finish) {
       expect checked == "Your plan can still win, with {finish.size} bags in all."
       expect first.contains("\nAsk again")
-      expect finishes.any(each => line_towards(@plan, each) == line)
+      expect finishes.any(each => line_towards(before, each) == line)
     } else {
       bags = if lost.size == 1 { "1 bag" } else { "{lost.size} bags" }
       expect checked == "Your plan has gone wrong. The postmaster would scrap {bags}."
       expect line == "scrap {lost.join(" ")}" and first == "The postmaster would say: {line}"
     }
 
-    before = copy @plan
-    _ = @said(line)
-    expect @plan != before
+    expect game.plan != before
   }
 
   for command in ["check", "hint"] {
-    expect @said(command) == "Your plan needs no help. Type \"run\"."
+    expect said(edit game, command) == "Your plan needs no help. Type \"run\"."
   }
 
-  expect @said("run").contains("the postmaster used {model.best_finishes([])[0].size}.\n")
+  expect said(edit game, "run").contains("the postmaster used {model.best_finishes([])[0].size}.\n")
 }
 
 test "at shows each letter's one place" {
   var game = Game.new(4)
-  for line in ["bag 1 2 b l a", "bag 2 a m c"] { _ = game.said(line) }
-  expect game.said("at 22:35") == """
+  enter(edit game, ["bag 1 2 b l a", "bag 2 a m c"])
+  expect said(edit game, "at 22:35") == """
     At 22:35
       Letter 1 is delivered, at 22:20
       Letter 2 is in bag B on the hook at Ashby
       Letter 3 is waiting at Brook
     """
-  expect game.said("at midnight") == "Give a time such as 23:15 or 00:40."
+  expect said(edit game, "at midnight") == "Give a time such as 23:15 or 00:40."
 }
 
 test "a station's board is in order of time" {
   var game = Game.new(3)
-  expect game.said("board b") == """
+  expect said(edit game, "board b") == """
     Trains through Brook*
       22:20 Lark    from Ashby   for Crewe
       22:30 Meteor  from Derby   for Ashby
@@ -379,45 +360,38 @@ test "a station's board is in order of time" {
     """
 }
 
-// Orders one ride of tonight's, for one or two letters that may well be somewhere else.
-fn Game.order_at_random(edit self, edit rng: random.Rng) {
-  rides = @tonight.network.services.flat_map(service => service.rides())
-  letters = rng.sample(@tonight.letters, rng.between(1, 2))
-  bag = Bag { label: "", letters, rides: [rides[rng.below(rides.size)]] }
-  _ = @said("bag {orders.format_bag(bag)}")
-}
-
 test "run and at say what the model does, when the postmaster's plan is meddled with" {
   var game = Game.new(each(1..=30)), rng = random.new(game.number * 10 + each(0..10))
   for bag in copy game.tonight.solution {
-    if rng.chance(0.1) { game.order_at_random(edit rng) }
-    _ = game.said("bag {orders.format_bag(bag)}")
+    if rng.chance(0.1) { order_at_random(edit game, edit rng) }
+    order(edit game, bag)
   }
 
   // A plan with a bag scrapped has labels that aren't its positions.
   if rng.chance(0.5) {
-    _ = game.said("scrap {game.plan[rng.below(game.plan.size)].label}")
+    enter(edit game, ["scrap {game.plan[rng.below(game.plan.size)].label}"])
   }
 
-  game.run_beside_model(edit rng)
+  run_beside_model(edit game, edit rng)
 }
 
-fn Game.run_beside_model(edit self, edit rng: random.Rng) {
-  network = copy @tonight.network
-  letters = copy @tonight.letters
-  var world = World.new(network.offices, network.services, letters, @plan)
+fn run_beside_model(edit game: Game, edit rng: random.Rng) {
+  network = copy game.tonight.network
+  letters = copy game.tonight.letters
+  var world = World.new(network.offices, network.services, letters, game.plan)
   for now in 0..24 * 60 {
     world.tick(now)
     if rng.chance(0.02) {
-      expect @said("at {night_model.hour(now)}") == world.snapshot(now)
+      expect said(edit game, "at {night_model.hour(now)}") == world.snapshot(now)
     }
   }
 
-  (journeys, some(verdict)) = @said("run").cut_text("\n\n") else panic("a run has a verdict")
+  (journeys, some(verdict)) =
+    said(edit game, "run").cut_text("\n\n") else panic("a run has a verdict")
   expect journeys == world.journeys()
   on_time = letters.count(letter => world.is_on_time(letter))
   if on_time == letters.size {
-    expect verdict.starts_with("Every letter is on time! You used {@plan.size} bag")
+    expect verdict.starts_with("Every letter is on time! You used {game.plan.size} bag")
   } else {
     expect verdict == "On time: {on_time} of {letters.size}. Change the plan, and run it again."
   }
@@ -425,10 +399,10 @@ fn Game.run_beside_model(edit self, edit rng: random.Rng) {
 
 test "a late letter isn't counted as on time" {
   var game = Game.new(5)
-  for line in ["bag 1 a l d", "bag 1 d o b"] { _ = game.said(line) }
-  said = game.said("run")
-  expect said.starts_with("Letter 1, Ashby to Brook by 23:00: LATE by 30 minutes\n")
-  expect said.ends_with("On time: 0 of 4. Change the plan, and run it again.")
+  enter(edit game, ["bag 1 a l d", "bag 1 d o b"])
+  reply = said(edit game, "run")
+  expect reply.starts_with("Letter 1, Ashby to Brook by 23:00: LATE by 30 minutes\n")
+  expect reply.ends_with("On time: 0 of 4. Change the plan, and run it again.")
 }
 
 test "each of the first invented nights needs a wrong way and a shared bag" {
@@ -440,59 +414,59 @@ test "each of the first invented nights needs a wrong way and a shared bag" {
 test "a new delay replaces the train's old one, and leaves the other trains and the letters" {
   var game = Game.new(2)
   before = copy game
-  expect game.said("delay Nomad 60") == "The Nomad is running 60 minutes late."
-  expect game.said("delay l 15") == "The Lark is running 15 minutes late."
-  expect game.said("DELAY NO 1") == "The Nomad is running 1 minute late."
+  expect said(edit game, "delay Nomad 60") == "The Nomad is running 60 minutes late."
+  expect said(edit game, "delay l 15") == "The Lark is running 15 minutes late."
+  expect said(edit game, "DELAY NO 1") == "The Nomad is running 1 minute late."
 
   var expected = copy before.tonight.network
   expected.services[0] = service(:lark, [(:ashby, 22, 15), (:brook, 22, 35), (:crewe, 22, 55)])
   expected.services[2] = service(:nomad, [(:brook, 22, 26), (:derby, 22, 46)])
   expect game.tonight.network == expected and game.tonight.letters == before.tonight.letters
-  expect game.said("delay Lark 0") == "The Lark is running on time."
-  _ = game.said("delay Nomad 0")
-  expect game.said("show") == before.opening()
+  expect said(edit game, "delay Lark 0") == "The Lark is running on time."
+  enter(edit game, ["delay Nomad 0"])
+  expect said(edit game, "show") == before.opening()
 }
 
 test "a delay keeps each bag's label and its place in a tie" {
   var game = Game.new(1)
-  game.enter(["bag 3 b o a", "bag 2 a l b", "bag 1 a l c", "scrap A"])
-  listed = game.said("plan")
-  _ = game.said("delay Lark 3")
-  expect game.said("plan") == listed
-  expect game.said("run")
+  enter(edit game, ["bag 3 b o a", "bag 2 a l b", "bag 1 a l c", "scrap A"])
+  listed = said(edit game, "plan")
+  enter(edit game, ["delay Lark 3"])
+  expect said(edit game, "plan") == listed
+  expect said(edit game, "run")
     .contains("22:03 MISSED the Lark at Ashby (bag C):\n        bag B was on the hook at 21:53")
-  expect game.said("bag 3 b o a").starts_with("Bag D:")
+  expect said(edit game, "bag 3 b o a").starts_with("Bag D:")
 }
 
 test "clear leaves a train late, and going to a night doesn't" {
   var game = Game.new(1)
-  game.enter(["delay Lark 5", "bag 1 a l c", "clear"])
-  expect game.said("board Ashby").contains("22:05 Lark")
-  _ = game.said(each("night 1", "night 2", "next"))
+  enter(edit game, ["delay Lark 5", "bag 1 a l c", "clear"])
+  expect said(edit game, "board Ashby").contains("22:05 Lark")
+  enter(edit game, [each("night 1", "night 2", "next")])
   expect game == Game.new(game.number)
 }
 
 test "delay refuses a form, then a train, then a night that can't be won, and changes nothing" {
   var game = Game.new(1)
-  game.enter(["bag 1 a l c", "delay Lark 2", "hint"])
+  enter(edit game, ["bag 1 a l c", "delay Lark 2", "hint"])
   before = copy game
   name = each("Lark", "Zephyr", "Raven")
   for minutes in ["", "5 5", "61", "-1", "+5", "2.5", "five", "99999999999999999999"] {
-    expect game.said("delay {name} {minutes}") == "Try it like this: delay Owl 15"
+    expect said(edit game, "delay {name} {minutes}") == "Try it like this: delay Owl 15"
   }
 
-  expect game.said("delay Zephyr 5") == "There's no train called \"zephyr\"."
-  expect game.said("delay r 0") == "The Raven isn't running tonight."
-  expect game.said("delay Lark 6")
+  expect said(edit game, "delay Zephyr 5") == "There's no train called \"zephyr\"."
+  expect said(edit game, "delay r 0") == "The Raven isn't running tonight."
+  expect said(edit game, "delay Lark 6")
     == "No plan could win the night with the Lark running 6 minutes late."
   expect game == before
 }
 
 test "a train can't be put back on time while a late train needs it to wait" {
   var game = Game.new(2)
-  game.enter(["delay Owl 5", "delay Meteor 10", "delay Lark 25"])
+  enter(edit game, ["delay Owl 5", "delay Meteor 10", "delay Lark 25"])
   before = copy game
-  expect game.said("delay Owl 0") == """
+  expect said(edit game, "delay Owl 0") == """
     No plan could win the night with the Owl running on time.
     Type "delay none" to put every train back on time.
     """
@@ -501,39 +475,39 @@ test "a train can't be put back on time while a late train needs it to wait" {
 
 test "delay none frees two late trains that each need the other to wait, and keeps the plan" {
   var game = Game.new(830)
-  _ = game.said("bag 1 a w c")
+  enter(edit game, ["bag 1 a w c"])
   before = copy game
-  game.enter(["delay Pilot 5", "delay Meteor 15", "delay Pilot 10"])
-  expect game.said(each("delay Pilot 0", "delay Meteor 0")).starts_with("No plan could win")
-  expect game.said(each("delay none", "DELAY NONE")) == "Every train is running on time."
+  enter(edit game, ["delay Pilot 5", "delay Meteor 15", "delay Pilot 10"])
+  expect said(edit game, each("delay Pilot 0", "delay Meteor 0")).starts_with("No plan could win")
+  expect said(edit game, each("delay none", "DELAY NONE")) == "Every train is running on time."
   expect game == before
 }
 
 test "delay none changes nothing if no train is late, and has just the one form" {
   var game = Game.new(2)
-  game.enter(["bag 1 a m c", "hint"])
+  enter(edit game, ["bag 1 a m c", "hint"])
   before = copy game
-  expect game.said("delay none") == "Every train is running on time."
+  expect said(edit game, "delay none") == "Every train is running on time."
   for rest in ["n", "non", "none*", "none none", "none now", "Owl none"] {
-    expect game.said("delay {rest}") == "Try it like this: delay Owl 15"
+    expect said(edit game, "delay {rest}") == "Try it like this: delay Owl 15"
   }
 
-  expect game.said("delay none 0") == "There's no train called \"none\"."
+  expect said(edit game, "delay none 0") == "There's no train called \"none\"."
   expect game == before
 }
 
 test "hints begin afresh exactly when a train's times change, even if no bag is on it" {
   var game = Game.new(1)
-  game.enter(["bag 1 a l c", "delay Lark 5", "hint"])
+  enter(edit game, ["bag 1 a l c", "delay Lark 5", "hint"])
   for line in ["delay Lark 5", "delay Owl 0", "delay Lark 6", "delay Lark 61"] {
-    _ = game.said(line)
-    expect game.said("hint") == "The postmaster would say: put 2 in A"
+    enter(edit game, [line])
+    expect said(edit game, "hint") == "The postmaster would say: put 2 in A"
   }
 
-  _ = game.said("delay Lark 0")
-  expect game.said("hint") == fill_a
-  game.enter(["night 2", "hint", "delay Nomad 1"])
-  expect game.said("hint").contains("\nAsk again")
+  enter(edit game, ["delay Lark 0"])
+  expect said(edit game, "hint") == fill_a
+  enter(edit game, ["night 2", "hint", "delay Nomad 1"])
+  expect said(edit game, "hint").contains("\nAsk again")
 }
 
 expect help().contains("\n  delay Owl 15 ") and help().contains("\n  delay none ")
@@ -564,10 +538,10 @@ fn model_late_list(own: Network, delays: Map<Train, Int>) -> Text {
 }
 
 // What the plan's orders would make if they were typed with this timetable.
-fn Game.plan_typed_on(self, network: Network) -> List<Bag> {
-  @plan.map(bag => {
+fn plan_typed_on(game: Game, network: Network) -> List<Bag> {
+  game.plan.map(bag => {
     words = orders.split_words(orders.format_bag(bag))
-    orders.parse_bag(network, @tonight.letters, bag.label, words)
+    orders.parse_bag(network, game.tonight.letters, bag.label, words)
   })
 }
 
@@ -577,36 +551,36 @@ test "random delays are refused only if the model has no win, and all commands g
   own = copy game.tonight
   for _ in 0..12 {
     // Each delay meets a winning plan, which often has a stray bag too.
-    _ = game.follow_hints()
-    if rng.chance(0.5) { game.order_at_random(edit rng) }
+    _ = follow_hints_to_a_win(edit game)
+    if rng.chance(0.5) { order_at_random(edit game, edit rng) }
     before = copy game
 
     train = own.network.services[rng.below(own.network.services.size)].train
     var wanted = copy delays
     wanted[train] = rng.below([1, 6, 16, 61][rng.below(4)])
     network = model_timetable(own.network, wanted)
-    said = game.said("delay {train.name} {wanted[train]}")
+    reply = said(edit game, "delay {train.name} {wanted[train]}")
     if routes_model.every_win(network, own.letters).is_empty() {
-      expect said.starts_with("No plan could win the night") and game == before
-      expect said.contains("delay none") == (wanted[train] == 0)
+      expect reply.starts_with("No plan could win the night") and game == before
+      expect reply.contains("delay none") == (wanted[train] == 0)
       continue
     }
 
     delays = wanted
-    expect said.starts_with("The {train.title} is running")
+    expect reply.starts_with("The {train.title} is running")
     expect game.tonight.network == network and game.tonight.letters == own.letters
 
-    expect game.plan == before.plan_typed_on(network)
+    expect game.plan == plan_typed_on(before, network)
 
-    expect game.said("show").contains("\n\n{model_late_list(own.network, delays)}Letters\n")
-    expect game.said("show").contains("Running late") == (network != own.network)
+    expect said(edit game, "show").contains("\n\n{model_late_list(own.network, delays)}Letters\n")
+    expect said(edit game, "show").contains("Running late") == (network != own.network)
 
     // One line goes back from here.
     var back = copy game
-    expect back.said("delay none") == "Every train is running on time."
-    expect back.tonight == own and back.plan == game.plan_typed_on(own.network)
+    expect said(edit back, "delay none") == "Every train is running on time."
+    expect back.tonight == own and back.plan == plan_typed_on(game, own.network)
 
-    game.run_beside_model(edit rng)
-    game.follow_hints_beside(AdviceModel.new(game.tonight))
+    run_beside_model(edit game, edit rng)
+    follow_hints_beside(edit game, AdviceModel.new(game.tonight))
   }
 }
