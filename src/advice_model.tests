@@ -2,6 +2,7 @@
 // with no missed connection, and reads its answers from the list.
 import random { Rng }
 import ./lessons
+import ./orders
 import ./postmaster { Level }
 import ./puzzle { Puzzle }
 import ./railway { Bag }
@@ -59,6 +60,20 @@ fn survivors(plan: [Bag], win: [Bag]) -> List<Bool> {
   }
 
   kept
+}
+
+// The line that a hint has to give, if it takes this finish.
+pub fn line_towards(plan: [Bag], finish: [Bag]) -> Text {
+  for bag in finish.sorted_by(each => (each.rides[0].from.time, each.rides[0].from.station.name)) {
+    mine =
+      plan.first_where(each => each.rides == bag.rides) else return "bag {orders.format_bag(bag)}"
+    missing = bag.letters.filter(letter => not mine.letters.has(letter))
+    if missing.size > 0 {
+      return "put {orders.format_numbers(missing)} in {mine.label}"
+    }
+  }
+
+  panic("the plan isn't finished")
 }
 
 // Most of the bags come from one win. The rest come from other wins, or would only do for a letter

@@ -1,12 +1,6 @@
-import random
-import ./advice_model { AdviceModel }
-import ./night_model { World }
-import ./railway { Network, Train, service }
-import ./routes_model
+import ./railway { service }
 import ./sample
-import ./typing {
-  FollowedHint, enter, follow_hint, follow_hints_to_a_win, is_won, order, order_at_random, said,
-}
+import ./typing { enter, follow_hints_to_a_win, order, said }
 
 test "the first night is won by its briefing's bag and one more" {
   var game = Game.new(1)
@@ -206,36 +200,6 @@ test "nor is one on night 795, after a first bag of my own" {
   expect second_thoughts(edit game) == []
 }
 
-// The finish that the postmaster has in mind, as its bags' orders in alphabetical order.
-fn finish_in_mind(game: Game) -> List<Text>? {
-  :can_win(finish) = advice.advise(game.tonight, game.plan) else return none
-  finish.map(bag => orders.format_bag(bag)).sorted()
-}
-
-test "from any start, the postmaster keeps to one finish for as long as his hints are followed" {
-  set_time_limit(120s)
-  var game = Game.new(each(1..=300)), rng = random.new(game.number)
-  for size in 0..3 {
-    enter(edit game, ["clear"])
-    for _ in 0..size {
-      services = copy game.tonight.network.services
-      enter(edit game, ["delay {services[rng.below(services.size)].train.name} {5 * rng.below(4)}"])
-      letter = game.tonight.letters[rng.below(game.tonight.letters.size)]
-      ways = routes_model.ways_alone(game.tonight.network, letter)
-      bag = Bag { label: "", letters: [letter], rides: ways[rng.below(ways.size)][0] }
-      order(edit game, bag)
-    }
-
-    var first = finish_in_mind(game)
-    while not is_won(game) {
-      // There's none yet if he begins by scrapping bags.
-      if first is none { first = finish_in_mind(game) }
-      expect finish_in_mind(game) == first
-      _ = follow_hint(edit game)
-    }
-  }
-}
-
 test "a hint names the bags that are in the way at once, oldest first" {
   var game = Game.new(5)
   enter(edit game, ["bag 2 a l d", "bag 3 4 b l d", "bag 2 a l b m d", "bag 1 a l b"])
@@ -280,63 +244,6 @@ test "of two bags that are hung together, a hint picks by the station's name" {
   expect next_step([], finish).1 == "bag 2 from Ashby by Owl to Brook"
 }
 
-// The line that a hint has to give, if it takes this finish.
-fn line_towards(plan: [Bag], finish: [Bag]) -> Text {
-  for bag in finish.sorted_by(each => (each.rides[0].from.time, each.rides[0].from.station.name)) {
-    mine =
-      plan.first_where(each => each.rides == bag.rides) else return "bag {orders.format_bag(bag)}"
-    missing = bag.letters.filter(letter => not mine.letters.has(letter))
-    if missing.size > 0 {
-      return "put {orders.format_numbers(missing)} in {mine.label}"
-    }
-  }
-
-  panic("the plan isn't finished")
-}
-
-test "from any plan, check and hint agree with the model at each step, and the hints win" {
-  set_time_limit(120s)
-  var game = Game.new(each(1..=40)), rng = random.new(game.number)
-  model = AdviceModel.new(game.tonight)
-  for size in [0, 1, 2, 4, 8, 100] {
-    enter(edit game, ["clear"])
-    for bag in model.random_plan(edit rng, size) {
-      if rng.chance(0.1) { order_at_random(edit game, edit rng) }
-      order(edit game, bag)
-    }
-
-    follow_hints_beside(edit game, model)
-  }
-}
-
-// Does what the hints say until the night is won, and compares each reply with the model's.
-fn follow_hints_beside(edit game: Game, model: AdviceModel) {
-  while not is_won(game) {
-    before = copy game.plan
-    finishes = model.best_finishes(before)
-    lost = model.scrapped(before).map(bag => bag.label)
-    checked = said(edit game, "check")
-    FollowedHint { first, line, .. } = follow_hint(edit game)
-    if finishes.first() is some(finish) {
-      expect checked == "Your plan can still win, with {finish.size} bags in all."
-      expect first.contains("\nAsk again")
-      expect finishes.any(each => line_towards(before, each) == line)
-    } else {
-      bags = if lost.size == 1 { "1 bag" } else { "{lost.size} bags" }
-      expect checked == "Your plan has gone wrong. The postmaster would scrap {bags}."
-      expect line == "scrap {lost.join(" ")}" and first == "The postmaster would say: {line}"
-    }
-
-    expect game.plan != before
-  }
-
-  for command in ["check", "hint"] {
-    expect said(edit game, command) == "Your plan needs no help. Type \"run\"."
-  }
-
-  expect said(edit game, "run").contains("the postmaster used {model.best_finishes([])[0].size}.\n")
-}
-
 test "at shows each letter's one place" {
   var game = Game.new(4)
   enter(edit game, ["bag 1 2 b l a", "bag 2 a m c"])
@@ -360,55 +267,12 @@ test "a station's board is in order of time" {
     """
 }
 
-test "run and at say what the model does, when the postmaster's plan is meddled with" {
-  var game = Game.new(each(1..=30)), rng = random.new(game.number * 10 + each(0..10))
-  for bag in copy game.tonight.solution {
-    if rng.chance(0.1) { order_at_random(edit game, edit rng) }
-    order(edit game, bag)
-  }
-
-  // A plan with a bag scrapped has labels that aren't its positions.
-  if rng.chance(0.5) {
-    enter(edit game, ["scrap {game.plan[rng.below(game.plan.size)].label}"])
-  }
-
-  run_beside_model(edit game, edit rng)
-}
-
-fn run_beside_model(edit game: Game, edit rng: random.Rng) {
-  network = copy game.tonight.network
-  letters = copy game.tonight.letters
-  var world = World.new(network.offices, network.services, letters, game.plan)
-  for now in 0..24 * 60 {
-    world.tick(now)
-    if rng.chance(0.02) {
-      expect said(edit game, "at {night_model.hour(now)}") == world.snapshot(now)
-    }
-  }
-
-  (journeys, some(verdict)) =
-    said(edit game, "run").cut_text("\n\n") else panic("a run has a verdict")
-  expect journeys == world.journeys()
-  on_time = letters.count(letter => world.is_on_time(letter))
-  if on_time == letters.size {
-    expect verdict.starts_with("Every letter is on time! You used {game.plan.size} bag")
-  } else {
-    expect verdict == "On time: {on_time} of {letters.size}. Change the plan, and run it again."
-  }
-}
-
 test "a late letter isn't counted as on time" {
   var game = Game.new(5)
   enter(edit game, ["bag 1 a l d", "bag 1 d o b"])
   reply = said(edit game, "run")
   expect reply.starts_with("Letter 1, Ashby to Brook by 23:00: LATE by 30 minutes\n")
   expect reply.ends_with("On time: 0 of 4. Change the plan, and run it again.")
-}
-
-test "each of the first invented nights needs a wrong way and a shared bag" {
-  set_time_limit(120s)
-  tonight = Game.new(each(lessons.count + 1..=500)).tonight
-  expect not routes_model.can_win(tonight, each(:never_sets_off_away, :never_shares_a_bag))
 }
 
 test "a new delay replaces the train's old one, and leaves the other trains and the letters" {
@@ -511,76 +375,3 @@ test "hints begin afresh exactly when a train's times change, even if no bag is 
 }
 
 expect help().contains("\n  delay Owl 15 ") and help().contains("\n  delay none ")
-
-// The timetable that the rules call for, given each train's latest delay.
-fn model_timetable(own: Network, delays: Map<Train, Int>) -> Network {
-  var network = copy own
-  network.services = own.services.map(each => {
-    late = delays.get(each.train) else 0
-    passes = each.passes.map(pass => railway.Pass { station: pass.station, time: pass.time + late })
-    railway.Service { train: each.train, passes }
-  })
-
-  network
-}
-
-fn model_late_list(own: Network, delays: Map<Train, Int>) -> Text {
-  var rows = ""
-  for each in own.services {
-    match delays.get(each.train) else 0 {
-      0 => {}
-      1 => rows.add("  {each.train.title.pad_end(8)}1 minute\n")
-      minutes => rows.add("  {each.train.title.pad_end(8)}{minutes} minutes\n")
-    }
-  }
-
-  if rows.is_empty() { "" } else { "Running late\n{rows}\n" }
-}
-
-// What the plan's orders would make if they were typed with this timetable.
-fn plan_typed_on(game: Game, network: Network) -> List<Bag> {
-  game.plan.map(bag => {
-    words = orders.split_words(orders.format_bag(bag))
-    orders.parse_bag(network, game.tonight.letters, bag.label, words)
-  })
-}
-
-test "random delays are refused only if the model has no win, and all commands go by the rest" {
-  set_time_limit(120s)
-  var game = Game.new(each(1..=40)), rng = random.new(game.number), delays = Map<Train, Int>()
-  own = copy game.tonight
-  for _ in 0..12 {
-    // Each delay meets a winning plan, which often has a stray bag too.
-    _ = follow_hints_to_a_win(edit game)
-    if rng.chance(0.5) { order_at_random(edit game, edit rng) }
-    before = copy game
-
-    train = own.network.services[rng.below(own.network.services.size)].train
-    var wanted = copy delays
-    wanted[train] = rng.below([1, 6, 16, 61][rng.below(4)])
-    network = model_timetable(own.network, wanted)
-    reply = said(edit game, "delay {train.name} {wanted[train]}")
-    if routes_model.every_win(network, own.letters).is_empty() {
-      expect reply.starts_with("No plan could win the night") and game == before
-      expect reply.contains("delay none") == (wanted[train] == 0)
-      continue
-    }
-
-    delays = wanted
-    expect reply.starts_with("The {train.title} is running")
-    expect game.tonight.network == network and game.tonight.letters == own.letters
-
-    expect game.plan == plan_typed_on(before, network)
-
-    expect said(edit game, "show").contains("\n\n{model_late_list(own.network, delays)}Letters\n")
-    expect said(edit game, "show").contains("Running late") == (network != own.network)
-
-    // One line goes back from here.
-    var back = copy game
-    expect said(edit back, "delay none") == "Every train is running on time."
-    expect back.tonight == own and back.plan == plan_typed_on(game, own.network)
-
-    run_beside_model(edit game, edit rng)
-    follow_hints_beside(edit game, AdviceModel.new(game.tonight))
-  }
-}

@@ -1,3 +1,5 @@
+import ./game { Game }
+import ./lessons
 import ./night
 import ./routes_model
 
@@ -34,6 +36,12 @@ test "nor are those that a letter could once win by doubling back" {
   set_time_limit(120s)
   expect_no_easy_win(invent(:main_line, 20))
   for number in [70, 123, 198, 303] { expect_no_easy_win(invent(:christmas, number)) }
+}
+
+test "each of the first invented nights needs a wrong way and a shared bag" {
+  set_time_limit(120s)
+  tonight = Game.new(each(lessons.count + 1..=500)).tonight
+  expect not routes_model.can_win(tonight, each(:never_sets_off_away, :never_shares_a_bag))
 }
 
 test "a night depends on its number alone" {
