@@ -1,3 +1,4 @@
+import ./game { Game }
 import ./lessons
 import ./orders
 import ./railway { Train }
@@ -22,6 +23,11 @@ test "the check refuses a finish that loses, misses a train, or undoes any of th
   expect not finishes(["1 3 a l c"], win)
   expect not finishes(["1 a l b"], win)
   expect not finishes(["1 a l c", "3 b o a", "2 a l c"], win)
+}
+
+test "the fewest bags may be fewer than the night was invented with" {
+  tonight = Game.new(14).tonight
+  expect tonight.solution.size == 7 and fewest_bags(tonight) == 6
 }
 
 fn with_late_train(tonight: Puzzle, train: Train, minutes: Int) -> Network {

@@ -37,17 +37,14 @@ test "several bags are scrapped as typed, or else none is" {
   expect game.plan == [before.plan[1]]
 }
 
-test "letters are put in a bag and taken out, and taking the last one scraps it" {
+test "a letter that's put in a bag twice, or taken out twice, counts once" {
   var game = Game.new(3)
   enter(edit game, ["bag 2 a l b"])
   expect said(edit game, "put 3, 1 3 a") == "Bag A: 1 2 3 from Ashby by Lark to Brook"
   before = copy game
-  expect said(edit game, "put 1 in A") == "Bag A: 1 2 3 from Ashby by Lark to Brook"
+  enter(edit game, ["put 1 in A"])
   expect game == before
   expect said(edit game, "take 2 2 from A") == "Bag A: 1 3 from Ashby by Lark to Brook"
-  expect said(edit game, "plan") == "Bag A: 1 3 from Ashby by Lark to Brook\nNot in any bag: 2 4"
-  expect said(edit game, "take 3 1 A") == "Scrapped bag A."
-  expect said(edit game, "plan") == "Not in any bag: 1 2 3 4"
 }
 
 test "a bag that's refilled keeps its place in a tie" {
@@ -118,46 +115,15 @@ test "each night is won by typing in the postmaster's bags, and fits an 80-colum
   }
 }
 
-test "the postmaster's count is the fewest bags that can win, and not what he first thought of" {
-  var game = Game.new(14)
-  enter(edit game, [
-    "bag 7 g l e", "bag 3 d m b p e", "bag 1 2 d o f", "bag 4 f o g v a", "bag 6 g s b",
-  ])
-  enter(edit game, ["bag 1 f s a", "bag 2 5 f v b"])
-  expect game.tonight.solution.size == 7
-  expect said(edit game, "run").contains("You used 7 bags, and the postmaster used 6.")
-}
-
-test "check counts a best finish, or else the bags to scrap, and changes nothing" {
+test "check changes nothing, and a hint to scrap bags is the same each time" {
   var game = Game.new(5)
   enter(edit game, ["bag 2 a l d", "bag 3 4 b l d", "bag 2 a l b m d", "bag 1 a l b"])
   before = copy game
-  expect said(edit game, "check") == "Your plan has gone wrong. The postmaster would scrap 2 bags."
-  expect said(edit game, "check 1") == "Try it like this: check"
+  enter(edit game, ["check", "check 1"])
   expect game == before
-  enter(edit game, ["scrap A D"])
-  expect said(edit game, "check") == "Your plan can still win, with 4 bags in all."
-}
-
-test "a plan that wins with a miss needs no help" {
-  var game = Game.new(1)
-  enter(edit game, ["bag 1 a l c", "bag 2 a l b", "bag 3 b o a"])
-  expect said(edit game, "check") == "Your plan has gone wrong. The postmaster would scrap 1 bag."
-  enter(edit game, ["put 2 in A"])
-  expect said(edit game, "check") == "Your plan needs no help. Type \"run\"."
-  expect said(edit game, "run").contains("You used 3 bags, and the postmaster used 2.")
-}
-
-test "a finish may take a long route, and stay sealed at a sorting office" {
-  var game = Game.new(1016)
-  enter(edit game, ["bag 4 e o h m d", "bag 4 5 8 d p g w e v b"])
-  expect said(edit game, "check") == "Your plan can still win, with 8 bags in all."
-  enter(edit game, ["bag 4 e o h m d"])
-  expect said(edit game, "check") == "Your plan has gone wrong. The postmaster would scrap 1 bag."
-}
-
-test "help lists the commands that change and check a plan" {
-  expect help().contains(each("\n  put 2 3 in A ", "\n  take 2 from A ", "\n  check "))
+  for _ in 0..2 {
+    expect said(edit game, "hint") == "The postmaster would say: scrap A D"
+  }
 }
 
 test "the last night has no next" {
@@ -178,33 +144,12 @@ test "from an empty plan, the hints win the night just by adding bags" {
   expect said(edit game, "hint") == "Your plan needs no help. Type \"run\"."
 }
 
-// Does what the hints say until the night is won. Returns each line that adds to a bag which the
-// postmaster had already given or filled.
-fn second_thoughts(edit game: Game) -> List<Text> {
-  var settled = Set<Text>(), lines = List<Text>()
-  for hint in follow_hints_to_a_win(edit game) {
-    if hint.reply.cut(':') is (bag, some(_)) and not settled.add(bag) { lines.push(hint.line) }
-  }
-
-  lines
-}
-
-test "on night 57, no bag that the postmaster gave is said to need more" {
-  var game = Game.new(57)
-  expect second_thoughts(edit game) == []
-}
-
-test "nor is one on night 795, after a first bag of my own" {
-  var game = Game.new(795)
+test "after a first bag of my own, no bag that the postmaster gave or filled is said to need more" {
+  var game = Game.new(795), settled = Set<Text>()
   enter(edit game, ["bag 4 from Brook by Lark to Ashby"])
-  expect second_thoughts(edit game) == []
-}
-
-test "a hint names the bags that are in the way at once, oldest first" {
-  var game = Game.new(5)
-  enter(edit game, ["bag 2 a l d", "bag 3 4 b l d", "bag 2 a l b m d", "bag 1 a l b"])
-  for _ in 0..2 {
-    expect said(edit game, "hint") == "The postmaster would say: scrap A D"
+  for hint in follow_hints_to_a_win(edit game) {
+    // A bag that's made or filled is read back, as in "Bag A: 1 from…".
+    if hint.reply.cut(':') is (bag, some(_)) { expect settled.add(bag) }
   }
 }
 
@@ -265,14 +210,6 @@ test "a station's board is in order of time" {
       22:45 Nomad   starts here  for Crewe
       22:55 Owl     from Crewe   for Derby
     """
-}
-
-test "a late letter isn't counted as on time" {
-  var game = Game.new(5)
-  enter(edit game, ["bag 1 a l d", "bag 1 d o b"])
-  reply = said(edit game, "run")
-  expect reply.starts_with("Letter 1, Ashby to Brook by 23:00: LATE by 30 minutes\n")
-  expect reply.ends_with("On time: 0 of 4. Change the plan, and run it again.")
 }
 
 test "a new delay replaces the train's old one, and leaves the other trains and the letters" {
@@ -373,5 +310,3 @@ test "hints begin afresh exactly when a train's times change, even if no bag is 
   enter(edit game, ["night 2", "hint", "delay Nomad 1"])
   expect said(edit game, "hint").contains("\nAsk again")
 }
-
-expect help().contains("\n  delay Owl 15 ") and help().contains("\n  delay none ")

@@ -81,6 +81,6 @@ test "every letter is where the model has it, and nowhere else, and the report s
   compare_with_model(each(0..1000), step: 5)
 }
 
-test "the same holds where a train or a deadline is missed by one minute" {
+test "the night agrees with the model where a train or a deadline is missed by one minute" {
   compare_with_model(each(0..1000), step: 1)
 }

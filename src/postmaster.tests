@@ -32,7 +32,7 @@ test "no invented night is won without a wrong way, or without a shared bag" (
   expect_no_easy_win(invent(level, seed))
 }
 
-test "nor are those that a letter could once win by doubling back" {
+test "an invented night has no easy win even if a letter doubles back" {
   set_time_limit(120s)
   expect_no_easy_win(invent(:main_line, 20))
   for number in [70, 123, 198, 303] { expect_no_easy_win(invent(:christmas, number)) }

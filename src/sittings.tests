@@ -262,7 +262,7 @@ test "a plan that has gone wrong may yet win with a miss" {
     """)
 }
 
-test "a long route counts, and its copy is scrapped" {
+test "a finish may take a long route and stay sealed at an office, and its copy is scrapped" {
   play(1016, """
     > bag 4 e o h m d
     Bag A: 4 from Eling by Owl to Hythe by Meteor to Derby
