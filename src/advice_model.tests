@@ -1,9 +1,9 @@
 // A slow model of the postmaster's help, from the words of its rules. It lists every plan that wins
 // with no missed connection, and reads its answers from the list.
 import random { Rng }
+import ./inventor { Level }
 import ./lessons
 import ./orders
-import ./postmaster { Level }
 import ./puzzle { Puzzle }
 import ./railway { Bag }
 import ./routes_model { Way }
@@ -25,7 +25,7 @@ pub fn AdviceModel.new(tonight: Puzzle) -> AdviceModel {
 
 // Returns a lesson, or else a night of any level.
 pub fn sample_night(number: Int) -> Puzzle {
-  lessons.lesson(number) else postmaster.invent(Level.all[number % 3], number)
+  lessons.lesson(number) else inventor.invent(Level.all[number % 3], number)
 }
 
 pub fn AdviceModel.best_finishes(self, plan: [Bag]) -> List<List<Bag>> {

@@ -1,11 +1,11 @@
 // One sitting: takes a line from the player, and returns the reply.
 import ./advice
 import ./clock
+import ./inventor { Level }
 import ./lessons
 import ./night { Night, met_deadline }
 import ./orders { Refusal }
 import ./posters
-import ./postmaster { Level }
 import ./puzzle { Puzzle }
 import ./railway { Bag, Delay, Letter }
 import ./report
@@ -65,7 +65,7 @@ pub fn Game.new(number: NightNumber) -> Game {
   // A night opens with every train on time.
   claim result.tonight == result.on_time
 
-  tonight = lessons.lesson(number) else postmaster.invent(level(number), seed: number)
+  tonight = lessons.lesson(number) else inventor.invent(level(number), seed: number)
   Game { number, tonight, on_time: tonight }
 }
 

@@ -1,7 +1,7 @@
 import ./clock
+import ./inventor { Level }
 import ./lessons
 import ./night
-import ./postmaster { Level }
 import ./routes_model
 import ./sample
 
@@ -59,7 +59,7 @@ test "the fourth lesson needs a shared bag, and a letter that sets off the wrong
 
 test "a letter's routes are all the ways that the night delivers it by" (level: Level, seed: Int) {
   set_time_limit(120s)
-  tonight = postmaster.invent(level, seed)
+  tonight = inventor.invent(level, seed)
   for letter in tonight.letters {
     routes = every_route_for(tonight.network, letter)
     ways = routes_model.ways_alone(tonight.network, letter)
