@@ -1,6 +1,7 @@
 // One sitting: takes a line from the player, and returns the reply.
 import ./advice
 import ./clock
+import ./commands { Command }
 import ./inventor { Level }
 import ./lessons
 import ./night { Night, met_deadline }
@@ -26,38 +27,6 @@ pub type Game {
   claim every bag in @plan { bag.belongs_to(@tonight.network, @tonight.letters) }
   claim @tonight.letters == @on_time.letters
 
-table Command | usage: Str                            | purpose: Str {
-  bag         | "bag 1 2 from Ashby by Lark to Crewe" | "make up a bag, or just: bag 1 2 a l c"
-  put         | "put 2 3 in A"                        | "add letters to a bag"
-  take        | "take 2 from A"                       | "take letters out of a bag"
-  scrap       | "scrap A"                             | "scrap a bag, or several: scrap A D"
-  clear       | "clear"                               | "scrap every bag"
-  plan        | "plan"                                | "list your bags"
-  run         | "run"                                 | "run the night, as often as you like"
-  at          | "at 23:15"                            | "see where each letter would be by then"
-  board       | "board Crewe"                         | "list the trains that pass a station"
-  show        | "show"                                | "show the map, trains and letters"
-  check       | "check"                               | "ask whether your plan can still win"
-  hint        | "hint"                                | "ask the postmaster"
-  delay       | "delay Owl 15"                        | "make a train run 0 to 60 minutes late"
-  next        | "next"                                | "go on to the next night"
-  night       | "night 3"                             | "go to any night"
-  help        | "help"                                | "show this page"
-  quit        | "quit"                                | "leave"
-}
-
-fn Command.reminder(self) -> Text { "Try it like this: {@usage}" }
-
-const rules = """
-  Get every letter to its address by its deadline.
-  - A bag is filled where its letters were posted, or at a sorting office (*).
-  - It goes on the station's one hook 10 minutes before its train passes.
-  - A train carries any number of bags, but snatches one and drops one at a time.
-  - A bag can change trains anywhere: add "by TRAIN to STATION" to its order.
-  - A sorting office opens any bag that ends there. Other stations accept a bag
-    only if all of its letters are for them.
-  """
-
 const no_help = "Your plan needs no help. Type \"run\"."
 const way_back = "Type \"delay none\" to put every train back on time."
 
@@ -82,10 +51,8 @@ pub fn Game.opening(self) -> Text {
 
 pub fn Game.answer(edit self, line: Str) -> Reply {
   words = orders.split_words(line)
-  first = words.first() else return :nothing
-  command = Command.from_name(first)
-    else return :say("I don't know {orders.quote(first)}. Type \"help\" for the commands.")
-  @obey(command, words[1..]) catch refusal { :say(refusal.message) }
+  if words.is_empty() { return :nothing }
+  @obey(commands.identify(words), words[1..]) catch refusal { :say(refusal.message) }
 }
 
 fn Game.obey(edit self, command: Command, words: [Text]) -> Reply {
@@ -98,12 +65,10 @@ fn Game.obey(edit self, command: Command, words: [Text]) -> Reply {
     @tonight.letters == old @tonight.letters and @on_time == old @on_time
   }
 
-  claim if command is not :next | :night | :delay { @tonight == old @tonight }
+  claim if command is not :next | :night | :delay | :delay_none { @tonight == old @tonight }
 
   // Whatever has been delayed, `delay none` isn't refused, and brings back the night's own times.
-  claim if command == :delay and words.size == 1 and words[0] == "none" {
-    succeeds and @tonight == @on_time
-  }
+  claim if command == :delay_none { succeeds and @tonight == @on_time }
 
   :say(match (command, words) {
     (:bag, _) => @add_bag(words)
@@ -119,13 +84,13 @@ fn Game.obey(edit self, command: Command, words: [Text]) -> Reply {
     (:show, []) => @opening()
     (:check, []) => @check()
     (:hint, []) => @hint()
-    (:delay, ["none"]) => @end_delays()
     (:delay, [name, word]) if parse_delay(word) is some(minutes) => @delay(name, minutes)
+    (:delay_none, _) => @end_delays()
     (:next, []) => @go_to(@number.checked_add(1))
     (:night, [number]) => @go_to(number.to_int())
-    (:help, _) => help()
+    (:help, _) => commands.help()
     (:quit, []) => return :goodbye
-    else => fail Refusal { message: command.reminder() }
+    else => fail command.reminder()
   })
 }
 
@@ -166,7 +131,7 @@ fn Game.parse_change(
     [first, last] if count > 0 and first == small_word => last
     // A long sitting's labels run on to IN and FROM.
     [last] if count > 0 and (last != small_word or @plan.any(bag => bag.is_called(last))) => last
-    else => fail Refusal { message: command.reminder() }
+    else => fail command.reminder()
   }
 
   letters = orders.parse_letters(@tonight.letters, words[..count])
@@ -373,23 +338,9 @@ fn Game.go_to(edit self, number: Int?) -> Text {
     return @opening()
   }
 
-  "There's no such night."
+  fail Refusal { message: "There's no such night." }
 }
 
 fn describe(bag: Bag) -> Text { "Bag {bag.label}: {orders.format_bag(bag)}" }
 
 fn count_bags(count: Size) -> Text { count.with_noun("bag", "bags") }
-
-fn help() -> Text {
-  var lines = List<Text>()
-  for command in Command.all {
-    lines.push(help_line(command.usage, command.purpose))
-    if command == :delay {
-      lines.push(help_line("delay none", "put every train back on time"))
-    }
-  }
-
-  "{rules}\n\n{lines.join("\n")}"
-}
-
-fn help_line(usage: Str, purpose: Str) -> Text { "  {usage.pad_end(37)}{purpose}" }
