@@ -18,24 +18,32 @@ pub type Reply = say(Text) | nothing | goodbye
 pub type Game {
   pub readonly number: NightNumber,
   pub readonly tonight: Puzzle,  // Its trains are as they now run, and every command goes by them.
-  on_time: Puzzle,  // The same night with its own timetable, which delays are counted from.
+  undelayed: Puzzle,  // The same night with its own timetable, which delays are counted from.
   pub readonly plan: List<Bag> = [],
   bags_made: Size = 0,       // Labels aren't used again after a bag is scrapped.
   has_hinted: Bool = false,  // The first hint has been given since the plan or a train changed.
 }
   // Whatever the player types, the plan has only tonight's letters and tonight's trains.
   claim every bag in @plan { bag.belongs_to(@tonight.network, @tonight.letters) }
-  claim @tonight.letters == @on_time.letters
+  claim @tonight.letters == @undelayed.letters
+
+// Everything that a line can do to the plan or the trains.
+pub type Change =
+  | add(Bag)
+  | refill(position: Size, letters: List<Letter>)
+  | scrap(labels: Set<Text>)
+  | clear
+  | go_by(Puzzle)  // The same night on another timetable.
 
 const no_help = "Your plan needs no help. Type \"run\"."
 const way_back = "Type \"delay none\" to put every train back on time."
 
 pub fn Game.new(number: NightNumber) -> Game {
   // A night opens with every train on time.
-  claim result.tonight == result.on_time
+  claim result.tonight == result.undelayed
 
   tonight = lessons.lesson(number) else inventor.invent(level(number), seed: number)
-  Game { number, tonight, on_time: tonight }
+  Game { number, tonight, undelayed: tonight }
 }
 
 table level(number: NightNumber) -> Level {
@@ -44,8 +52,84 @@ table level(number: NightNumber) -> Level {
   else    => :christmas
 }
 
+// The plan and the trains are changed here, and nowhere else.
+pub fn Game.apply(edit self, take change: Change) {
+  proved require @allows(change)
+
+  // Hints begin afresh exactly if the plan or some train's times have changed.
+  claim @has_hinted
+    == (old @has_hinted and @plan == old @plan and @tonight.network == (old @tonight).network)
+
+  if @is_altered_by(change) { @has_hinted = false }
+  match take change {
+    :add(bag) => {
+      @plan.push(bag)
+      @bags_made += 1
+    }
+    :refill(position, letters) => @refill(position, letters)
+    :scrap(labels) => @plan.retain(bag => not labels.has(bag.label))
+    :clear => {
+      @plan.clear()
+      @bags_made = 0
+    }
+    :go_by(tonight) => @go_by(tonight)
+  }
+}
+
+// The change brings in no letter or ride that tonight doesn't have.
+pub spec fn Game.allows(self, change: Change) -> Bool {
+  match change {
+    :add(bag) => bag.belongs_to(@tonight.network, @tonight.letters)
+    :refill(_, letters) => every letter in letters { @tonight.letters.has(letter) }
+    :scrap(_) | :clear => true
+    :go_by(tonight) => tonight.letters == @tonight.letters
+  }
+}
+
+fn Game.is_altered_by(self, change: Change) -> Bool {
+  match change {
+    :add(_) => true
+    :refill(position, letters) => @plan[position].letters != letters
+    :scrap(labels) => @plan.any(bag => labels.has(bag.label))
+    :clear => not @plan.is_empty()
+    :go_by(tonight) => tonight.network != @tonight.network
+  }
+}
+
+fn Game.refill(edit self, position: Size, letters: [Letter]) {
+  proved require every letter in letters { @tonight.letters.has(letter) }
+
+  // The bag keeps its label, its rides and its place, and no other bag changes.
+  claim @plan.size == (old @plan).size
+  claim every at, bag in old @plan {
+    @plan[at].label == bag.label
+      and @plan[at].rides == bag.rides
+      and @plan[at].letters == if at == position { letters } else { bag.letters[..] }
+  }
+
+  @plan[position].letters = letters
+}
+
+// Moves the plan to the same night on another timetable.
+fn Game.go_by(edit self, take tonight: Puzzle) {
+  proved require tonight.letters == @tonight.letters
+  claim @tonight == old tonight and has_same_orders(@plan, old @plan)
+
+  if tonight.network == @tonight.network {
+    @tonight = tonight
+  } else {
+    plan = @plan.map(bag => bag.retimed(tonight.network))
+    self = Game { ..self, tonight, plan }
+  }
+}
+
+// Each bag has the same order, apart from its times, and the same place in ties.
+pub spec fn has_same_orders(plan: [Bag], before: [Bag]) -> Bool {
+  plan.size == before.size and every at, bag in before { plan[at].is_same_order(bag) }
+}
+
 pub fn Game.opening(self) -> Text {
-  overview = posters.overview(@tonight, @on_time.network)
+  overview = posters.overview(@tonight, @undelayed.network)
   "NIGHT {@number}: {@tonight.title}\n{@tonight.briefing}\n\n{overview}"
 }
 
@@ -62,13 +146,20 @@ fn Game.obey(edit self, command: Command, words: [Text]) -> Reply {
   // Only going to a night changes the letters, or the times that delays are counted from. Apart
   // from that, only `delay` changes the trains.
   claim if command is not :next | :night {
-    @tonight.letters == old @tonight.letters and @on_time == old @on_time
+    @tonight.letters == old @tonight.letters and @undelayed == old @undelayed
   }
 
   claim if command is not :next | :night | :delay | :delay_none { @tonight == old @tonight }
 
+  // Late trains leave the plan's orders alone, and start the hints afresh exactly if a time
+  // changes.
+  claim if command is :delay | :delay_none {
+    has_same_orders(@plan, old @plan)
+      and @has_hinted == (old @has_hinted and @tonight.network == (old @tonight).network)
+  }
+
   // Whatever has been delayed, `delay none` isn't refused, and brings back the night's own times.
-  claim if command == :delay_none { succeeds and @tonight == @on_time }
+  claim if command == :delay_none { succeeds and @tonight == @undelayed }
 
   :say(match (command, words) {
     (:bag, _) => @add_bag(words)
@@ -96,16 +187,17 @@ fn Game.obey(edit self, command: Command, words: [Text]) -> Reply {
 
 fn Game.add_bag(edit self, words: [Text]) -> Text {
   bag = orders.parse_bag(@tonight.network, @tonight.letters, railway.bag_label(@bags_made), words)
-  @plan.push(bag)
-  @bags_made += 1
-  @has_hinted = false
-  describe(bag)
+  reply = describe(bag)
+  @apply(:add(bag))
+  reply
 }
 
 fn Game.put_in(edit self, words: [Text]) -> Text {
   (letters, position) = @parse_change(:put, "in", words)
   held = @plan[position].letters
-  @refill(position, @tonight.letters.filter(letter => held.has(letter) or letters.has(letter)))
+  filled = @tonight.letters.filter(letter => held.has(letter) or letters.has(letter))
+  @apply(:refill(position, filled))
+  describe(@plan[position])
 }
 
 fn Game.take_out(edit self, words: [Text]) -> Text {
@@ -116,7 +208,9 @@ fn Game.take_out(edit self, words: [Text]) -> Text {
   }
 
   left = bag.letters.filter(letter => not letters.has(letter))
-  if left.is_empty() { @scrap([bag.label]) } else { @refill(position, left) }
+  if left.is_empty() { return @scrap([bag.label]) }
+  @apply(:refill(position, left))
+  describe(@plan[position])
 }
 
 // Reads words such as "2 3 in A", and returns the letters as typed and the bag's position.
@@ -138,31 +232,15 @@ fn Game.parse_change(
   (letters, @plan.find_where(bag => bag.is_called(label)) else fail no_such_bag(label))
 }
 
-fn Game.refill(edit self, position: Size, letters: [Letter]) -> Text {
-  proved require every letter in letters { @tonight.letters.has(letter) }
-
-  // The bag keeps its label, its rides and its place, and no other bag changes.
-  claim @plan.size == (old @plan).size
-  claim every at, bag in old @plan {
-    @plan[at].label == bag.label
-      and @plan[at].rides == bag.rides
-      and @plan[at].letters == if at == position { letters } else { bag.letters[..] }
-  }
-
-  if @plan[position].letters != letters { @has_hinted = false }
-  @plan[position].letters = letters
-  describe(@plan[position])
-}
-
 fn Game.scrap(edit self, words: [Text]) -> Text {
   known = Set.of(@plan.map(bag => bag.label))
   labels = words.map(word => word.upper_ascii())
   if labels.first_where(label => not known.has(label)) is some(label) { fail no_such_bag(label) }
 
   scrapped = Set.of(labels)
-  @plan.retain(bag => not scrapped.has(bag.label))
-  @has_hinted = false
-  scrapped.map(label => "Scrapped bag {label}.").join("\n")
+  reply = scrapped.map(label => "Scrapped bag {label}.").join("\n")
+  @apply(:scrap(scrapped))
+  reply
 }
 
 fn no_such_bag(label: Str) -> Refusal {
@@ -170,9 +248,7 @@ fn no_such_bag(label: Str) -> Refusal {
 }
 
 fn Game.clear(edit self) -> Text {
-  if not @plan.is_empty() { @has_hinted = false }
-  @plan.clear()
-  @bags_made = 0
+  @apply(:clear)
   "The plan is empty."
 }
 
@@ -202,12 +278,12 @@ fn Game.run(self) -> Text {
 
   letters = @tonight.letters
   outcome = @outcome()
-  on_time = letters.count(letter => outcome.is_on_time(letter))
+  on_time_count = letters.count(letter => outcome.is_on_time(letter))
   verdict = if outcome.is_won(letters) {
     "Every letter is on time! You used {count_bags(@plan.size)}, and the postmaster "
       + "used {advice.fewest_bags(@tonight)}.\nType \"next\" for another night."
   } else {
-    "On time: {on_time} of {letters.size}. Change the plan, and run it again."
+    "On time: {on_time_count} of {letters.size}. Change the plan, and run it again."
   }
 
   "{report.journeys(outcome, @plan, letters)}\n\n{verdict}"
@@ -269,7 +345,7 @@ fn Game.delay(edit self, name: Str, minutes: Delay) -> Text {
   // The named train runs that late by the night's own timetable, whatever its delay was before.
   // The other trains keep their times, and every train keeps its place.
   claim @tonight.network.services.size == before.services.size
-  claim if succeeds and orders.parse_service(@on_time.network, name) returns named {
+  claim if succeeds and orders.parse_service(@undelayed.network, name) returns named {
     every at, was in before.services {
       if was.train == named.train {
         @tonight.network.services[at].runs_behind(named, minutes)
@@ -280,7 +356,7 @@ fn Game.delay(edit self, name: Str, minutes: Delay) -> Text {
   }
 
   // No bag rides it at any other times.
-  claim if succeeds and orders.parse_service(@on_time.network, name) returns named {
+  claim if succeeds and orders.parse_service(@undelayed.network, name) returns named {
     every bag in @plan {
       every ride in bag.rides {
         if ride.train == named.train { ride.runs_behind(named, minutes) }
@@ -288,15 +364,10 @@ fn Game.delay(edit self, name: Str, minutes: Delay) -> Text {
     }
   }
 
-  // The map stays, and each bag keeps its order and its place in ties.
+  // The map stays as it was.
   claim @tonight.network.sites == before.sites and @tonight.network.offices == before.offices
-  claim @plan.size == (old @plan).size
-  claim every at, bag in old @plan { @plan[at].is_same_order(bag) }
 
-  // Hints begin afresh exactly if some time has changed.
-  claim @has_hinted == (old @has_hinted and @tonight.network == before)
-
-  own = orders.parse_service(@on_time.network, name)
+  own = orders.parse_service(@undelayed.network, name)
   lateness = if minutes == 0 { "on time" } else { "{minutes.with_noun("minute", "minutes")} late" }
   network = @tonight.network.with_service(own.late_by(minutes))
   if network != @tonight.network {
@@ -305,31 +376,15 @@ fn Game.delay(edit self, name: Str, minutes: Delay) -> Text {
       fail Refusal { message: if minutes == 0 { "{refusal}\n{way_back}" } else { refusal } }
     }
 
-    @go_by(tonight)
+    @apply(:go_by(tonight))
   }
 
   "The {own.train.title} is running {lateness}."
 }
 
 fn Game.end_delays(edit self) -> Text {
-  // Each bag keeps its order and its place in ties.
-  claim @plan.size == (old @plan).size
-  claim every at, bag in old @plan { @plan[at].is_same_order(bag) }
-
-  // Hints begin afresh exactly if some time has changed.
-  claim @has_hinted == (old @has_hinted and @tonight.network == (old @tonight).network)
-
-  @go_by(@on_time)
+  @apply(:go_by(@undelayed))
   "Every train is running on time."
-}
-
-// Moves the plan to the same night on another timetable.
-fn Game.go_by(edit self, take tonight: Puzzle) {
-  proved require tonight.letters == @tonight.letters
-
-  plan = @plan.map(bag => bag.retimed(tonight.network))
-  has_hinted = @has_hinted and tonight.network == @tonight.network
-  self = Game { ..self, tonight, plan, has_hinted }
 }
 
 fn Game.go_to(edit self, number: Int?) -> Text {
