@@ -2,6 +2,7 @@
 import ./advice
 import ./clock
 import ./commands { Command }
+import ./editing
 import ./inventor { Level }
 import ./lessons
 import ./night { Night, met_deadline }
@@ -51,6 +52,8 @@ table level(number: NightNumber) -> Level {
   11..=20 => :main_line
   else    => :christmas
 }
+
+pub fn Game.next_label(self) -> Text { railway.bag_label(@bags_made) }
 
 // The plan and the trains are changed here, and nowhere else.
 pub fn Game.apply(edit self, take change: Change) {
@@ -162,12 +165,12 @@ fn Game.obey(edit self, command: Command, words: [Text]) -> Reply {
   claim if command == :delay_none { succeeds and @tonight == @undelayed }
 
   :say(match (command, words) {
-    (:bag, _) => @add_bag(words)
-    (:put, _) => @put_in(words)
-    (:take, _) => @take_out(words)
-    (:scrap, [_, ..]) => @scrap(words)
-    (:clear, []) => @clear()
-    (:plan, []) => @list_plan()
+    (:bag, _) => editing.add_bag(edit self, words)
+    (:put, _) => editing.put_in(edit self, words)
+    (:take, _) => editing.take_out(edit self, words)
+    (:scrap, [_, ..]) => editing.scrap(edit self, words)
+    (:clear, []) => editing.clear(edit self)
+    (:plan, []) => editing.list_plan(self)
     (:run, []) => @run()
     (:at, [time]) => @look_at(time)
     (:board, [name]) =>
@@ -183,83 +186,6 @@ fn Game.obey(edit self, command: Command, words: [Text]) -> Reply {
     (:quit, []) => return :goodbye
     else => fail command.reminder()
   })
-}
-
-fn Game.add_bag(edit self, words: [Text]) -> Text {
-  bag = orders.parse_bag(@tonight.network, @tonight.letters, railway.bag_label(@bags_made), words)
-  reply = describe(bag)
-  @apply(:add(bag))
-  reply
-}
-
-fn Game.put_in(edit self, words: [Text]) -> Text {
-  (letters, position) = @parse_change(:put, "in", words)
-  held = @plan[position].letters
-  filled = @tonight.letters.filter(letter => held.has(letter) or letters.has(letter))
-  @apply(:refill(position, filled))
-  describe(@plan[position])
-}
-
-fn Game.take_out(edit self, words: [Text]) -> Text {
-  (letters, position) = @parse_change(:take, "from", words)
-  bag = @plan[position]
-  if letters.first_where(letter => not bag.letters.has(letter)) is some(absent) {
-    fail Refusal { message: "Letter {absent.number} isn't in bag {bag.label}." }
-  }
-
-  left = bag.letters.filter(letter => not letters.has(letter))
-  if left.is_empty() { return @scrap([bag.label]) }
-  @apply(:refill(position, left))
-  describe(@plan[position])
-}
-
-// Reads words such as "2 3 in A", and returns the letters as typed and the bag's position.
-fn Game.parse_change(
-  self,
-  command: Command,
-  small_word: Str,
-  words: [Text],
-) -> (List<Letter>, Size) {
-  count = words.find_where(word => word.to_int() is none) else words.size
-  label = match words[count..] {
-    [first, last] if count > 0 and first == small_word => last
-    // A long sitting's labels run on to IN and FROM.
-    [last] if count > 0 and (last != small_word or @plan.any(bag => bag.is_called(last))) => last
-    else => fail command.reminder()
-  }
-
-  letters = orders.parse_letters(@tonight.letters, words[..count])
-  (letters, @plan.find_where(bag => bag.is_called(label)) else fail no_such_bag(label))
-}
-
-fn Game.scrap(edit self, words: [Text]) -> Text {
-  known = Set.of(@plan.map(bag => bag.label))
-  labels = words.map(word => word.upper_ascii())
-  if labels.first_where(label => not known.has(label)) is some(label) { fail no_such_bag(label) }
-
-  scrapped = Set.of(labels)
-  reply = scrapped.map(label => "Scrapped bag {label}.").join("\n")
-  @apply(:scrap(scrapped))
-  reply
-}
-
-fn no_such_bag(label: Str) -> Refusal {
-  Refusal { message: "There's no bag {orders.quote(label.upper_ascii())} in the plan." }
-}
-
-fn Game.clear(edit self) -> Text {
-  @apply(:clear)
-  "The plan is empty."
-}
-
-fn Game.list_plan(self) -> Text {
-  var lines = @plan.map(bag => describe(bag))
-  unbagged = @tonight.letters.filter(letter => not @plan.any(bag => bag.letters.has(letter)))
-  if not unbagged.is_empty() {
-    lines.push("Not in any bag: {orders.format_numbers(unbagged)}")
-  }
-
-  lines.join("\n")
 }
 
 pub fn Game.outcome(self) -> Night { night.run(@tonight.network.offices, @plan) }
@@ -395,7 +321,5 @@ fn Game.go_to(edit self, number: Int?) -> Text {
 
   fail Refusal { message: "There's no such night." }
 }
-
-fn describe(bag: Bag) -> Text { "Bag {bag.label}: {orders.format_bag(bag)}" }
 
 fn count_bags(count: Size) -> Text { count.with_noun("bag", "bags") }
