@@ -3,10 +3,11 @@ import ./advice
 import ./clock
 import ./commands { Command }
 import ./editing
+import ./hints
 import ./inventor { Level }
 import ./lessons
 import ./night { Night, met_deadline }
-import ./orders { Refusal }
+import ./orders { Refusal, count_bags }
 import ./posters
 import ./puzzle { Puzzle }
 import ./railway { Bag, Delay, Letter }
@@ -21,8 +22,8 @@ pub type Game {
   pub readonly tonight: Puzzle,  // Its trains are as they now run, and every command goes by them.
   undelayed: Puzzle,  // The same night with its own timetable, which delays are counted from.
   pub readonly plan: List<Bag> = [],
-  bags_made: Size = 0,       // Labels aren't used again after a bag is scrapped.
-  has_hinted: Bool = false,  // The first hint has been given since the plan or a train changed.
+  bags_made: Size = 0,                    // Labels aren't used again after a bag is scrapped.
+  pub readonly has_hinted: Bool = false,  // A clue has been given since the last change.
 }
   // Whatever the player types, the plan has only tonight's letters and tonight's trains.
   claim every bag in @plan { bag.belongs_to(@tonight.network, @tonight.letters) }
@@ -36,7 +37,6 @@ pub type Change =
   | clear
   | go_by(Puzzle)  // The same night on another timetable.
 
-const no_help = "Your plan needs no help. Type \"run\"."
 const way_back = "Type \"delay none\" to put every train back on time."
 
 pub fn Game.new(number: NightNumber) -> Game {
@@ -54,6 +54,8 @@ table level(number: NightNumber) -> Level {
 }
 
 pub fn Game.next_label(self) -> Text { railway.bag_label(@bags_made) }
+
+pub fn Game.note_hint(edit self) { @has_hinted = true }
 
 // The plan and the trains are changed here, and nowhere else.
 pub fn Game.apply(edit self, take change: Change) {
@@ -176,8 +178,8 @@ fn Game.obey(edit self, command: Command, words: [Text]) -> Reply {
     (:board, [name]) =>
       posters.board(@tonight.network, orders.parse_station(@tonight.network, name))
     (:show, []) => @opening()
-    (:check, []) => @check()
-    (:hint, []) => @hint()
+    (:check, []) => hints.check(self)
+    (:hint, []) => hints.hint(edit self)
     (:delay, [name, word]) if parse_delay(word) is some(minutes) => @delay(name, minutes)
     (:delay_none, _) => @end_delays()
     (:next, []) => @go_to(@number.checked_add(1))
@@ -214,54 +216,6 @@ fn Game.run(self) -> Text {
 
   "{report.journeys(outcome, @plan, letters)}\n\n{verdict}"
 }
-
-fn Game.check(self) -> Text {
-  // The player is told that the plan can still win only if the postmaster has a finish for it.
-  claim if advice.advise(@tonight, @plan) returns given {
-    result.ends_with(" in all.") == (given is :can_win(_))
-  }
-
-  match advice.advise(@tonight, @plan) {
-    :needs_no_help => no_help
-    :can_win(finish) => "Your plan can still win, with {count_bags(finish.size)} in all."
-    :scrap(positions) =>
-      "Your plan has gone wrong. The postmaster would scrap {count_bags(positions.size)}."
-  }
-}
-
-fn Game.hint(edit self) -> Text {
-  match advice.advise(@tonight, @plan) {
-    :needs_no_help => no_help
-    :can_win(finish) => {
-      (clue, line) = next_step(@plan, finish)
-      if replace(edit @has_hinted, true) { would_say(line) } else { clue }
-    }
-    :scrap(positions) =>
-      would_say("scrap {positions.map(position => @plan[position].label).join(" ")}")
-  }
-}
-
-// Returns a clue to the finish's first bag that the plan lacks or hasn't filled, and the line that
-// would put that right.
-fn next_step(plan: [Bag], finish: [Bag]) -> (Text, Text) {
-  wanted = finish
-      .filter(bag => not plan.has(bag))
-      .min_by(bag => (bag.rides[0].hung_at(), bag.rides[0].from.station.title))
-    else panic("a plan that doesn't win isn't its own finish")
-  if plan.first_where(bag => bag.rides == wanted.rides) is some(mine) {
-    missing = wanted.letters.filter(letter => not mine.letters.has(letter))
-    return (
-      "Bag {mine.label} should hold more.\nAsk again for its letters.",
-      "put {orders.format_numbers(missing)} in {mine.label}",
-    )
-  }
-
-  clue = "The postmaster has a bag from {wanted.rides[0].from.station.title} that holds just "
-    + "{orders.format_numbers(wanted.letters)}.\nAsk again for its trains."
-  (clue, "bag {orders.format_bag(wanted)}")
-}
-
-fn would_say(line: Str) -> Text { "The postmaster would say: {line}" }
 
 fn parse_delay(word: Str) -> Delay? { Delay.of(try word.parse_digits(10)) }
 
@@ -321,5 +275,3 @@ fn Game.go_to(edit self, number: Int?) -> Text {
 
   fail Refusal { message: "There's no such night." }
 }
-
-fn count_bags(count: Size) -> Text { count.with_noun("bag", "bags") }

@@ -106,3 +106,5 @@ pub fn format_bag(bag: Bag) -> Text {
 pub fn format_numbers(letters: [Letter]) -> Text {
   letters.map(letter => "{letter.number}").join(" ")
 }
+
+pub fn count_bags(count: Size) -> Text { count.with_noun("bag", "bags") }
