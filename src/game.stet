@@ -2,6 +2,7 @@
 import ./advice
 import ./clock
 import ./commands { Command }
+import ./delays
 import ./editing
 import ./hints
 import ./inventor { Level }
@@ -10,7 +11,7 @@ import ./night { Night, met_deadline }
 import ./orders { Refusal, count_bags }
 import ./posters
 import ./puzzle { Puzzle }
-import ./railway { Bag, Delay, Letter }
+import ./railway { Bag, Letter }
 import ./report
 
 pub type NightNumber = Int where it >= 1
@@ -20,7 +21,7 @@ pub type Reply = say(Text) | nothing | goodbye
 pub type Game {
   pub readonly number: NightNumber,
   pub readonly tonight: Puzzle,  // Its trains are as they now run, and every command goes by them.
-  undelayed: Puzzle,  // The same night with its own timetable, which delays are counted from.
+  pub readonly undelayed: Puzzle,  // It has the night's own times, which delays count from.
   pub readonly plan: List<Bag> = [],
   bags_made: Size = 0,                    // Labels aren't used again after a bag is scrapped.
   pub readonly has_hinted: Bool = false,  // A clue has been given since the last change.
@@ -36,8 +37,6 @@ pub type Change =
   | scrap(labels: Set<Text>)
   | clear
   | go_by(Puzzle)  // The same night on another timetable.
-
-const way_back = "Type \"delay none\" to put every train back on time."
 
 pub fn Game.new(number: NightNumber) -> Game {
   // A night opens with every train on time.
@@ -180,8 +179,9 @@ fn Game.obey(edit self, command: Command, words: [Text]) -> Reply {
     (:show, []) => @opening()
     (:check, []) => hints.check(self)
     (:hint, []) => hints.hint(edit self)
-    (:delay, [name, word]) if parse_delay(word) is some(minutes) => @delay(name, minutes)
-    (:delay_none, _) => @end_delays()
+    (:delay, [name, word]) if delays.parse_minutes(word) is some(minutes) =>
+      delays.delay(edit self, name, minutes)
+    (:delay_none, _) => delays.end_delays(edit self)
     (:next, []) => @go_to(@number.checked_add(1))
     (:night, [number]) => @go_to(number.to_int())
     (:help, _) => commands.help()
@@ -215,56 +215,6 @@ fn Game.run(self) -> Text {
   }
 
   "{report.journeys(outcome, @plan, letters)}\n\n{verdict}"
-}
-
-fn parse_delay(word: Str) -> Delay? { Delay.of(try word.parse_digits(10)) }
-
-fn Game.delay(edit self, name: Str, minutes: Delay) -> Text {
-  spec before = (old @tonight).network
-
-  // The named train runs that late by the night's own timetable, whatever its delay was before.
-  // The other trains keep their times, and every train keeps its place.
-  claim @tonight.network.services.size == before.services.size
-  claim if succeeds and orders.parse_service(@undelayed.network, name) returns named {
-    every at, was in before.services {
-      if was.train == named.train {
-        @tonight.network.services[at].runs_behind(named, minutes)
-      } else {
-        @tonight.network.services[at] == was
-      }
-    }
-  }
-
-  // No bag rides it at any other times.
-  claim if succeeds and orders.parse_service(@undelayed.network, name) returns named {
-    every bag in @plan {
-      every ride in bag.rides {
-        if ride.train == named.train { ride.runs_behind(named, minutes) }
-      }
-    }
-  }
-
-  // The map stays as it was.
-  claim @tonight.network.sites == before.sites and @tonight.network.offices == before.offices
-
-  own = orders.parse_service(@undelayed.network, name)
-  lateness = if minutes == 0 { "on time" } else { "{minutes.with_noun("minute", "minutes")} late" }
-  network = @tonight.network.with_service(own.late_by(minutes))
-  if network != @tonight.network {
-    tonight = advice.rescheduled(@tonight, network) else {
-      refusal = "No plan could win the night with the {own.train.title} running {lateness}."
-      fail Refusal { message: if minutes == 0 { "{refusal}\n{way_back}" } else { refusal } }
-    }
-
-    @apply(:go_by(tonight))
-  }
-
-  "The {own.train.title} is running {lateness}."
-}
-
-fn Game.end_delays(edit self) -> Text {
-  @apply(:go_by(@undelayed))
-  "Every train is running on time."
 }
 
 fn Game.go_to(edit self, number: Int?) -> Text {
