@@ -1,30 +1,20 @@
-// One sitting: takes a line from the player, and returns the reply.
-import ./advice
-import ./clock
-import ./commands { Command }
-import ./delays
-import ./editing
-import ./hints
+// The state of a sitting: the night, its late trains and the player's plan. Other modules read it,
+// and change it by `Game.apply`.
 import ./inventor { Level }
 import ./lessons
-import ./night { Night, met_deadline }
-import ./orders { Refusal, count_bags }
-import ./posters
+import ./night { Night }
 import ./puzzle { Puzzle }
 import ./railway { Bag, Letter }
-import ./report
 
 pub type NightNumber = Int where it >= 1
-
-pub type Reply = say(Text) | nothing | goodbye
 
 pub type Game {
   pub readonly number: NightNumber,
   pub readonly tonight: Puzzle,  // Its trains are as they now run, and every command goes by them.
   pub readonly undelayed: Puzzle,  // It has the night's own times, which delays count from.
   pub readonly plan: List<Bag> = [],
-  bags_made: Size = 0,                    // Labels aren't used again after a bag is scrapped.
   pub readonly has_hinted: Bool = false,  // A clue has been given since the last change.
+  bags_made: Size = 0,                    // Labels aren't used again after a bag is scrapped.
 }
   // Whatever the player types, the plan has only tonight's letters and tonight's trains.
   claim every bag in @plan { bag.belongs_to(@tonight.network, @tonight.letters) }
@@ -51,6 +41,8 @@ table level(number: NightNumber) -> Level {
   11..=20 => :main_line
   else    => :christmas
 }
+
+pub fn Game.outcome(self) -> Night { night.run(@tonight.network.offices, @plan) }
 
 pub fn Game.next_label(self) -> Text { railway.bag_label(@bags_made) }
 
@@ -120,7 +112,7 @@ fn Game.go_by(edit self, take tonight: Puzzle) {
   claim @tonight == old tonight and has_same_orders(@plan, old @plan)
 
   if tonight.network == @tonight.network {
-    @tonight = tonight
+    @tonight = tonight  // It may still come with another solution.
   } else {
     plan = @plan.map(bag => bag.retimed(tonight.network))
     self = Game { ..self, tonight, plan }
@@ -130,98 +122,4 @@ fn Game.go_by(edit self, take tonight: Puzzle) {
 // Each bag has the same order, apart from its times, and the same place in ties.
 pub spec fn has_same_orders(plan: [Bag], before: [Bag]) -> Bool {
   plan.size == before.size and every at, bag in before { plan[at].is_same_order(bag) }
-}
-
-pub fn Game.opening(self) -> Text {
-  overview = posters.overview(@tonight, @undelayed.network)
-  "NIGHT {@number}: {@tonight.title}\n{@tonight.briefing}\n\n{overview}"
-}
-
-pub fn Game.answer(edit self, line: Str) -> Reply {
-  words = orders.split_words(line)
-  if words.is_empty() { return :nothing }
-  @obey(commands.identify(words), words[1..]) catch refusal { :say(refusal.message) }
-}
-
-fn Game.obey(edit self, command: Command, words: [Text]) -> Reply {
-  // A line that's refused changes nothing, and nor does `check`.
-  claim if fails or command == :check { identical(self, old self) }
-
-  // Only going to a night changes the letters, or the times that delays are counted from. Apart
-  // from that, only `delay` changes the trains.
-  claim if command is not :next | :night {
-    @tonight.letters == old @tonight.letters and @undelayed == old @undelayed
-  }
-
-  claim if command is not :next | :night | :delay | :delay_none { @tonight == old @tonight }
-
-  // Late trains leave the plan's orders alone, and start the hints afresh exactly if a time
-  // changes.
-  claim if command is :delay | :delay_none {
-    has_same_orders(@plan, old @plan)
-      and @has_hinted == (old @has_hinted and @tonight.network == (old @tonight).network)
-  }
-
-  // Whatever has been delayed, `delay none` isn't refused, and brings back the night's own times.
-  claim if command == :delay_none { succeeds and @tonight == @undelayed }
-
-  :say(match (command, words) {
-    (:bag, _) => editing.add_bag(edit self, words)
-    (:put, _) => editing.put_in(edit self, words)
-    (:take, _) => editing.take_out(edit self, words)
-    (:scrap, [_, ..]) => editing.scrap(edit self, words)
-    (:clear, []) => editing.clear(edit self)
-    (:plan, []) => editing.list_plan(self)
-    (:run, []) => @run()
-    (:at, [time]) => @look_at(time)
-    (:board, [name]) =>
-      posters.board(@tonight.network, orders.parse_station(@tonight.network, name))
-    (:show, []) => @opening()
-    (:check, []) => hints.check(self)
-    (:hint, []) => hints.hint(edit self)
-    (:delay, [name, word]) if delays.parse_minutes(word) is some(minutes) =>
-      delays.delay(edit self, name, minutes)
-    (:delay_none, _) => delays.end_delays(edit self)
-    (:next, []) => @go_to(@number.checked_add(1))
-    (:night, [number]) => @go_to(number.to_int())
-    (:help, _) => commands.help()
-    (:quit, []) => return :goodbye
-    else => fail command.reminder()
-  })
-}
-
-pub fn Game.outcome(self) -> Night { night.run(@tonight.network.offices, @plan) }
-
-fn Game.look_at(self, word: Str) -> Text {
-  time = clock.parse(word) else fail Refusal { message: "Give a time such as 23:15 or 00:40." }
-  report.whereabouts(@outcome(), @plan, @tonight.letters, time)
-}
-
-fn Game.run(self) -> Text {
-  // The player is congratulated exactly if the plan gets each of tonight's letters there in time.
-  claim if night.run(@tonight.network.offices, @plan) returns ran {
-    result.ends_with("Type \"next\" for another night.")
-      == every letter in @tonight.letters { met_deadline(ran.trips, letter) }
-  }
-
-  letters = @tonight.letters
-  outcome = @outcome()
-  on_time_count = letters.count(letter => outcome.is_on_time(letter))
-  verdict = if outcome.is_won(letters) {
-    "Every letter is on time! You used {count_bags(@plan.size)}, and the postmaster "
-      + "used {advice.fewest_bags(@tonight)}.\nType \"next\" for another night."
-  } else {
-    "On time: {on_time_count} of {letters.size}. Change the plan, and run it again."
-  }
-
-  "{report.journeys(outcome, @plan, letters)}\n\n{verdict}"
-}
-
-fn Game.go_to(edit self, number: Int?) -> Text {
-  if number is some(given) and NightNumber.of(given) is some(chosen) {
-    self = Game.new(chosen)
-    return @opening()
-  }
-
-  fail Refusal { message: "There's no such night." }
 }

@@ -2,6 +2,7 @@
 import cli
 import io
 import ./game { Game, NightNumber }
+import ./replies
 
 // A timetable puzzle about relaying mailbags by express trains.
 data Options {
@@ -20,9 +21,9 @@ fn main() -> u8 {
 fn play(first_night: NightNumber) {
   var sitting = Game.new(first_night), input = io.stdin()
   Console.print("THE TRAIN DOESN'T STOP\nType \"help\" for the rules and the commands.\n")
-  Console.print("{sitting.opening()}\n")
+  Console.print("{replies.opening(sitting)}\n")
   while input.read_line() is some(line) {
-    match sitting.answer(line.utf8_lossy()) {
+    match replies.answer(edit sitting, line.utf8_lossy()) {
       :say(text) => Console.print("{text}\n")
       :nothing => {}
       :goodbye => return

@@ -1,11 +1,12 @@
 // Whole sittings. Each line after "> " is typed, and what follows it is the reply.
 import ./game { Game, NightNumber }
+import ./replies
 
 fn play(night: NightNumber, transcript: Str) {
   var game = Game.new(night)
   for turn in "\n{transcript}".split_text("\n> ").list()[1..] {
     (line, some(reply)) = turn.cut('\n') else panic("each line has a reply")
-    expect game.answer(line) == :say(reply)
+    expect replies.answer(edit game, line) == :say(reply)
   }
 }
 

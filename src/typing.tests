@@ -3,10 +3,11 @@ import random { Rng }
 import ./game { Game }
 import ./orders
 import ./railway { Bag }
+import ./replies
 
 // Types the line, and returns what the game said to it.
 pub fn said(edit game: Game, line: Str) -> Text {
-  :say(text) = game.answer(line) else panic("the game answers this line")
+  :say(text) = replies.answer(edit game, line) else panic("the game answers this line")
   text
 }
 

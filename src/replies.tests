@@ -32,7 +32,7 @@ test "a line that's refused changes nothing" {
 
 test "any line at all gets an answer" (command: Command, rest: Text) {
   var game = Game.new(3)
-  expect game.answer("{command.first_word()} {rest}") is not :nothing
+  expect answer(edit game, "{command.first_word()} {rest}") is not :nothing
 }
 
 test "each night is won by typing in the postmaster's bags, and fits an 80-column screen" {
