@@ -22,7 +22,7 @@ pub fn Chart.new(network: Network, letters: [Letter]) -> Chart {
   var chart = Chart {}
   for letter in letters {
     start = chart.routes.size
-    chart.routes.append(routes.every_route_for(network, letter))
+    chart.routes.append(routes.playable_routes_for(network, letter))
     chart.spans.push(Span { letter, start, end: chart.routes.size })
   }
 
@@ -30,7 +30,7 @@ pub fn Chart.new(network: Network, letters: [Letter]) -> Chart {
     for stage in route.stages { chart.takers.get_or_insert(stage, BitSet()).add(position) }
   }
 
-  for ride in network.services.flat_map(service => service.rides()) {
+  for ride in network.rides() {
     var rivals = BitSet()
     for stage, takers in chart.takers {
       if routes.clash([ride], stage) { rivals.add_all(takers) }
@@ -60,7 +60,7 @@ fn Chart.clashing_with(self, stage: [Ride]) -> BitSet {
   clashing
 }
 
-pub fn Chart.all_routes(self) -> BitSet { BitSet().complement(below: @routes.size) }
+pub fn Chart.all_open(self) -> BitSet { BitSet().complement(below: @routes.size) }
 
 // Returns the routes that can be taken if the bag is to make all of its rides with its letters.
 pub fn Chart.allowed_by(self, bag: Bag) -> BitSet {

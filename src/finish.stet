@@ -31,7 +31,7 @@ pub fn best_finish(chart: Chart, plan: [Bag]) -> List<Bag>? {
   // Two bags with the same rides would want the same hook.
   if Set.of(plan.map(bag => bag.rides)).size < plan.size { return none }
 
-  var open = chart.all_routes()
+  var open = chart.all_open()
   for bag in plan { open = common(open, chart.allowed_by(bag)) }
 
   var search = Search.new(chart)

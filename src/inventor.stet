@@ -31,7 +31,7 @@ pub fn invent(level: Level, seed: Int) -> Puzzle {
 
   loop {
     network = surveyor.survey(edit rng, extent)
-    every_route = routes.all_routes(network, max_rides)
+    every_route = routes.loop_free_routes(network, max_rides)
     routed = post_letters(edit rng, network, every_route, level.letters) else continue
     letters = routed.map(((letter, _)) => letter)
     choices = letters.map(letter => every_route.filter(route => route.suits(letter)))
@@ -108,7 +108,8 @@ fn needs_wrong_way(network: Network, choices: [List<Route>]) -> Bool {
 // `needs_wrong_way` only sees routes that are at no station twice, and a player may double back.
 fn can_win_the_right_way(network: Network, letters: [Letter]) -> Bool {
   choices = letters.map(letter => {
-    routes.routes_for(network, letter, max_rides).filter(route => not is_wrong_way(network, route))
+    routes.short_routes_for(network, letter, max_rides)
+      .filter(route => not is_wrong_way(network, route))
   })
 
   routes.can_combine(choices, may_share_bags: true)

@@ -77,6 +77,8 @@ pub fn Network.ride(self, train: Train, from: Station, to: Station) -> Ride {
   Ride { train, from: start, to: end }
 }
 
+pub fn Network.rides(self) -> List<Ride> { @services.flat_map(service => service.rides()) }
+
 pub fn Network.service_of(self, train: Train) -> Service {
   @services.first_where(each => each.train == train) else fail NoRide.not_running(train)
 }

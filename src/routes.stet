@@ -3,71 +3,73 @@
 import ./clock { Minute }
 import ./railway { Bag, Letter, Network, Ride, Station }
 
-// The rides of one bag. A route has a new stage after each sorting office.
+// The rides of one bag. A route has a new stage wherever a sorting office opens its bag.
 type Stage = List<Ride> where it.size > 0
 
 pub data Route { from: Station, to: Station, arrival: Minute, stages: List<Stage> }
   where stages.size > 0
 
-// Returns every route of up to `max_rides` rides that's at no station twice, by order of arrival.
-pub fn all_routes(network: Network, max_rides: Int) -> List<Route> {
-  rides = network.services.flat_map(service => service.rides())
-  routes = grow(network, rides, rides, max_rides, (route, next) => {
-    not route.has_ride(ride => ride.from.station == next.to.station)
+// Returns the routes between any two stations that have up to `max_rides` rides and are at no
+// station twice, by order of arrival. A night's letters are invented from these.
+pub fn loop_free_routes(network: Network, max_rides: Int) -> List<Route> {
+  rides = network.rides()
+  routes = grow(rides, max_rides, route => {
+    rides.filter_map(next => {
+      if not route.connects_with(next) or route.has_left(next.to.station) { return none }
+      route.continued(next, network)
+    })
   })
 
   routes.sorted_by(route => route.arrival)
 }
 
-// Returns the letter's routes that are on time, even those that double back. That can pay: a letter
-// may pass its address in a shared bag, be sorted farther on, and return.
-pub fn routes_for(network: Network, letter: Letter, max_rides: Int) -> List<Route> {
-  rides = network.services.flat_map(each => each.rides()).filter(ride => ride.to.time <= letter.due)
-  starts = rides.filter(ride => ride.from.station == letter.from)
-  routes = grow(network, starts, rides, max_rides, (route, _) => {
-    not (route.to == letter.to and network.offices.has(route.to))  // It has been delivered.
+// Returns the letter's routes that are on time and have up to `max_rides` rides, even those that
+// double back. That can pay: a letter may pass its address in a shared bag, be sorted farther on,
+// and return. An invented night's difficulty is judged by these.
+pub fn short_routes_for(network: Network, letter: Letter, max_rides: Int) -> List<Route> {
+  grow_for(network, letter, max_rides, (route, onward) => {
+    is_delivered = route.to == letter.to and network.offices.has(route.to)
+    if is_delivered { [] } else { onward.map(next => route.continued(next, network)) }
   })
-
-  routes.filter(route => route.suits(letter))
 }
 
 // Returns every route that a player could send the letter by in time, with the fewest rides first.
-// Besides doubling back, it may stay sealed at a sorting office, even the one that it's for.
-pub fn every_route_for(network: Network, letter: Letter) -> List<Route> {
-  rides = network.services.flat_map(each => each.rides()).filter(ride => ride.to.time <= letter.due)
-  var longest = rides.filter(ride => ride.from.station == letter.from).map(ride => Route.of(ride))
-  var routes = List<Route>()
-  while not longest.is_empty() {
-    routes.append(longest.filter(route => route.suits(letter)))
-    longest = longest.flat_map(route => {
-      onward = rides.filter(ride => route.connects_with(ride))
-      sealed = onward.map(ride => route.continued(ride, offices: []))
-      if route.to == letter.to or not network.offices.has(route.to) { return sealed }
-      onward.map(ride => route.continued(ride, network.offices)) + sealed
-    })
-  }
+// Besides doubling back, it may stay sealed at a sorting office, even the one that it's for. The
+// postmaster's advice comes from these, and their order settles his ties.
+pub fn playable_routes_for(network: Network, letter: Letter) -> List<Route> {
+  grow_for(network, letter, max_rides: none, (route, onward) => {
+    sealed = onward.map(next => route.in_same_bag(next))
+    if route.to == letter.to or not network.offices.has(route.to) { return sealed }
+    onward.map(next => route.in_new_bag(next)) + sealed
+  })
+}
 
+// Grows routes from the letter's station, and returns those that get it to its address in time.
+// `longer` is given a route, and the rides that connect with it and land by the deadline.
+fn grow_for(
+  network: Network,
+  letter: Letter,
+  max_rides: Int?,
+  longer: fn(Route, [Ride]) -> List<Route>,
+) -> List<Route> {
+  rides = network.rides().filter(ride => ride.to.time <= letter.due)
+  starts = rides.filter(ride => ride.from.station == letter.from)
+  var routes = grow(starts, max_rides, route => {
+    longer(route, rides.filter(ride => route.connects_with(ride)))
+  })
+
+  routes.retain(route => route.suits(letter))
   routes
 }
 
-// Returns the routes that begin with one of `starts`, and go on by any of `rides` that they may
-// take.
-fn grow(
-  network: Network,
-  starts: [Ride],
-  rides: [Ride],
-  max_rides: Int,
-  may_take: fn(Route, Ride) -> Bool,
-) -> List<Route> {
-  var longest = starts.map(ride => Route.of(ride))
-  var routes = copy longest
-  for _ in 1..max_rides {
-    longest = longest.flat_map(route => rides.filter_map(ride => {
-      if not (route.connects_with(ride) and may_take(route, ride)) { return none }
-      route.continued(ride, network.offices)
-    }))
-
-    routes.extend(longest)
+// Returns the routes that begin with one of `starts`, with the fewest rides first. `longer` gives
+// the ways to add one ride to a route.
+fn grow(starts: [Ride], max_rides: Int?, longer: fn(Route) -> List<Route>) -> List<Route> {
+  var routes = List<Route>(), longest = starts.map(ride => Route.of(ride)), rides = 1
+  while not longest.is_empty() {
+    next = if rides == max_rides { [] } else { longest.flat_map(longer) }
+    routes.append(replace(edit longest, next))
+    rides += 1
   }
 
   routes
@@ -81,14 +83,26 @@ fn Route.connects_with(self, ride: Ride) -> Bool {
   ride.from.station == @to and @arrival <= ride.hung_at()
 }
 
-// The letter goes on in a new bag if it's at one of `offices`, and otherwise in the same one.
-fn Route.continued(self, ride: Ride, offices: [Station]) -> Route {
+// The letter goes on in a new bag if it's at a sorting office, and otherwise in the same one.
+fn Route.continued(self, ride: Ride, network: Network) -> Route {
+  if network.offices.has(@to) { @in_new_bag(ride) } else { @in_same_bag(ride) }
+}
+
+fn Route.in_new_bag(self, ride: Ride) -> Route {
   var stages = copy @stages
-  if offices.has(@to) { stages.push([ride]) } else { stages[stages.size - 1].push(ride) }
+  stages.push([ride])
   Route { from: @from, to: ride.to.station, arrival: ride.to.time, stages }
 }
 
-fn Route.has_ride(self, test: fn(Ride) -> Bool) -> Bool { @stages.any(stage => stage.any(test)) }
+fn Route.in_same_bag(self, ride: Ride) -> Route {
+  var stages = copy @stages
+  stages[stages.size - 1].push(ride)
+  Route { from: @from, to: ride.to.station, arrival: ride.to.time, stages }
+}
+
+fn Route.has_left(self, station: Station) -> Bool {
+  @stages.any(stage => stage.any(ride => ride.from.station == station))
+}
 
 pub fn Route.suits(self, letter: Letter) -> Bool {
   @from == letter.from and @to == letter.to and @arrival <= letter.due

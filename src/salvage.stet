@@ -21,7 +21,7 @@ pub fn bags_to_scrap(chart: Chart, plan: [Bag]) -> List<Size> {
   candidates = candidates_in(chart, plan)
   search = Search { candidates, companions: companions_among(chart, candidates) }
   waiting = BitSet().complement(below: candidates.size)
-  var branch = Branch { open: chart.all_routes(), waiting }
+  var branch = Branch { open: chart.all_open(), waiting }
   var most = 0
   while search.can_keep(chart, branch, most + 1) { most += 1 }
 
