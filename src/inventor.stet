@@ -31,13 +31,11 @@ pub fn invent(level: Level, seed: Int) -> Puzzle {
 
   loop {
     network = surveyor.survey(edit rng, extent)
-    every_route = routes.loop_free_routes(network, max_rides)
-    routed = post_letters(edit rng, network, every_route, level.letters) else continue
+    loop_free = routes.loop_free_routes(network, max_rides)
+    routed = post_letters(edit rng, network, loop_free, level.letters) else continue
     letters = routed.map(((letter, _)) => letter)
-    choices = letters.map(letter => every_route.filter(route => route.suits(letter)))
-    if needs_wrong_way(network, choices)
-        and needs_bundling(choices)
-        and not can_win_the_right_way(network, letters) {
+    choices = letters.map(letter => loop_free.filter(route => route.suits(letter)))
+    if needs_wrong_way(network, letters, choices) and needs_bundling(choices) {
       return Puzzle.checked(level.title, briefing, network, letters, routes.to_plan(routed))
         else panic("routes that fit together win the night")
     }
@@ -48,11 +46,11 @@ pub fn invent(level: Level, seed: Int) -> Puzzle {
 fn post_letters(
   edit rng: Rng,
   network: Network,
-  every_route: [Route],
+  loop_free: [Route],
   count: Size,
 ) -> List<(Letter, Route)>? {
-  quickest = earliest_by_ends(every_route)
-  var open = copy every_route, chosen = List<Route>()
+  quickest = earliest_by_ends(loop_free)
+  var open = copy loop_free, chosen = List<Route>()
   while chosen.size < count {
     candidates = earliest_by_ends(open).values()
     scores = candidates.map(route => {
@@ -95,29 +93,33 @@ fn interest(network: Network, route: Route, quickest: Route, others: [Route]) ->
   points
 }
 
-// Some letter could go the right way if it were alone, but the night can't be won if all such do.
-fn needs_wrong_way(network: Network, choices: [List<Route>]) -> Bool {
-  obvious = choices.map(on_time => {
-    right_way = on_time.filter(route => not is_wrong_way(network, route))
-    if right_way.is_empty() { on_time } else { right_way }
-  })
-
-  not routes.can_combine(obvious, may_share_bags: true)
-}
-
-// `needs_wrong_way` only sees routes that are at no station twice, and a player may double back.
-fn can_win_the_right_way(network: Network, letters: [Letter]) -> Bool {
-  choices = letters.map(letter => {
-    routes.short_routes_for(network, letter, max_rides)
-      .filter(route => not is_wrong_way(network, route))
-  })
-
-  routes.can_combine(choices, may_share_bags: true)
-}
-
-// Doubling back can't help here, since a letter with bags of its own could leave out the loop.
+// `choices` has each letter's loop-free routes. Doubling back can't help here, since a letter with
+// bags of its own could leave out the loop.
 fn needs_bundling(choices: [List<Route>]) -> Bool {
   not routes.can_combine(choices, may_share_bags: false)
+}
+
+// No win has each letter set off the right way. Such a win is sought in two forms, and neither
+// covers the other, so leaving one out would change which night a number gives.
+fn needs_wrong_way(network: Network, letters: [Letter], choices: [List<Route>]) -> Bool {
+  // Each letter takes a loop-free route, which goes the wrong way only if all of them do.
+  obvious = choices.map(loop_free => {
+    right_way = going_the_right_way(network, loop_free)
+    if right_way.is_empty() { loop_free } else { right_way }
+  })
+
+  if routes.can_combine(obvious, may_share_bags: true) { return false }
+
+  // Every letter sets off the right way, and may double back later.
+  roundabout = letters.map(letter => {
+    going_the_right_way(network, routes.short_routes_for(network, letter, max_rides))
+  })
+
+  not routes.can_combine(roundabout, may_share_bags: true)
+}
+
+fn going_the_right_way(network: Network, choices: [Route]) -> List<Route> {
+  choices.filter(route => not is_wrong_way(network, route))
 }
 
 // The first ride leaves the letter farther from its address, on the map, than it began.
