@@ -3,27 +3,23 @@
 // Ties are settled by the wins alone, and never by the plan or the order of the search. A step
 // towards the chosen finish only rules out others, so it's still the one chosen after that step.
 import bitset { BitSet }
-import ./chart { Chart, Span, common, has_room, tightest_first }
-import ./railway { Bag, Letter, Ride }
+import ./chart { Chart, RouteId, Span, StageId, common, has_room, tightest_first }
+import ./railway { Bag, Letter }
 import ./routes
 
 // A route has been picked for some letters, and the others are waiting.
 data Branch {
-  picked: List<(Letter, Size)>,
+  picked: List<(Letter, RouteId)>,
   stages: BitSet,  // Each stage of the picked routes takes one bag.
   waiting: List<Span>,
   open: BitSet,
 }
 
-type Search {
-  stages_of: List<List<Size>>,  // Each route's stages, by a number that's the same in every route.
-  takers: List<BitSet>,         // For each stage, the routes that have it.
-  best: (Rank, Branch)? = none,
-}
+type Search { best: (Rank, Branch)? = none }
 
 // The better win sorts first: it has fewer bags, or else the earlier route in the chart for the
 // first letter on which the two differ.
-type Rank = (Int, List<Size>)
+type Rank = (Int, List<RouteId>)
 
 // Returns the plan's bags in their places, each with all that it has to hold, and then the new
 // bags, which have no labels.
@@ -34,7 +30,7 @@ pub fn best_finish(chart: Chart, plan: [Bag]) -> List<Bag>? {
   var open = chart.all_open()
   for bag in plan { open = common(open, chart.allowed_by(bag)) }
 
-  var search = Search.new(chart)
+  var search = Search {}
   waiting = tightest_first(open, chart.spans)
   search.explore(chart, Branch { picked: [], stages: BitSet(), waiting, open })
 
@@ -48,17 +44,10 @@ pub fn best_finish(chart: Chart, plan: [Bag]) -> List<Bag>? {
   filled + bags.filter(bag => not plan.any(mine => mine.rides == bag.rides))
 }
 
-fn Search.new(chart: Chart) -> Search {
-  var numbers = Map<List<Ride>, Size>()
-  for stage in chart.takers.keys() { numbers[stage] = numbers.size }
-  stages_of = chart.routes.map(route => route.stages.map(stage => numbers[stage]))
-  Search { stages_of, takers: chart.takers.values() }
-}
-
 // Tries the next letter's routes, most promising first, while they could still do better.
 fn Search.explore(edit self, chart: Chart, branch: Branch) {
   span = branch.waiting.first() else {
-    @best = (@rank_at_best(branch), branch)
+    @best = (rank_at_best(chart, branch), branch)
     return
   }
 
@@ -68,15 +57,15 @@ fn Search.explore(edit self, chart: Chart, branch: Branch) {
     if not has_room(open, branch.waiting[1..]) { continue }
 
     var stages = copy branch.stages
-    for stage in @stages_of[route] { stages.add(stage) }
-    shareable = @stages_of[route].filter(stage => @takers[stage].has_any(open))
+    for stage in chart.stages_of[route] { stages.add(stage) }
+    shareable = chart.stages_of[route].filter(stage => chart.takers[stage].has_any(open))
     if children.any(earlier => earlier.does_as_well(open, stages.count(), shareable)) { continue }
 
     waiting = tightest_first(open, branch.waiting[1..])
     children.push(Branch { picked: branch.picked + [(span.letter, route)], stages, waiting, open })
   }
 
-  ranked = children.map(child => (@rank_at_best(child), child))
+  ranked = children.map(child => (rank_at_best(chart, child), child))
   for (hope, child) in ranked.sorted_by(each => each.0) {
     if @best is some((rank, _)) and rank <= hope { return }
     @explore(chart, child)
@@ -86,26 +75,26 @@ fn Search.explore(edit self, chart: Chart, branch: Branch) {
 // Says whether the waiting letters could do here whatever they could on another branch, with no
 // more bags in all. That one has these routes open, this many bags, and these that they might
 // share.
-fn Branch.does_as_well(self, open: BitSet, bags: Size, shareable: [Size]) -> Bool {
+fn Branch.does_as_well(self, open: BitSet, bags: Size, shareable: [StageId]) -> Bool {
   @open.has_all(open) and @stages.count() + shareable.count(stage => not @stages.has(stage)) <= bags
 }
 
 // No win on this branch ranks better. Once every letter has its route, this is the win's own rank.
-fn Search.rank_at_best(self, branch: Branch) -> Rank {
+fn rank_at_best(chart: Chart, branch: Branch) -> Rank {
   hoped_for = branch.waiting.map(span => {
     branch.open.first_from(span.start) else panic("a waiting letter has a route")
   })
 
-  (@bags_at_least(branch), (branch.picked.map(((_, route)) => route) + hoped_for).sorted())
+  (bags_at_least(chart, branch), (branch.picked.map(((_, route)) => route) + hoped_for).sorted())
 }
 
 // A waiting letter needs a bag for one stage of any set that has a stage of each of its routes. No
 // stage is put in two such sets, so no bag is counted twice.
-fn Search.bags_at_least(self, branch: Branch) -> Int {
+fn bags_at_least(chart: Chart, branch: Branch) -> Int {
   var bags: Int = branch.stages.count(), counted = copy branch.stages
   for span in branch.waiting {
     open = span.routes_in(branch.open)
-    while @one_stage_of_each(open, except: counted) is some(stages) {
+    while one_stage_of_each(chart, open, except: counted) is some(stages) {
       counted.add_all(stages)
       bags += 1
     }
@@ -114,11 +103,11 @@ fn Search.bags_at_least(self, branch: Branch) -> Int {
   bags
 }
 
-fn Search.one_stage_of_each(self, open: [Size], except: BitSet) -> BitSet? {
+fn one_stage_of_each(chart: Chart, open: [RouteId], except: BitSet) -> BitSet? {
   var stages = BitSet()
   for route in open {
-    if @stages_of[route].any(stage => stages.has(stage)) { continue }
-    stages.add(try @stages_of[route].first_where(stage => not except.has(stage)))
+    if chart.stages_of[route].any(stage => stages.has(stage)) { continue }
+    stages.add(try chart.stages_of[route].first_where(stage => not except.has(stage)))
   }
 
   if stages.is_empty() { none } else { stages }

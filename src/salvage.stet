@@ -12,14 +12,14 @@ data Branch { open: BitSet, waiting: BitSet }
 
 type Search {
   candidates: List<Candidate>,
-  companions: List<BitSet>,  // For each candidate, those that can be kept along with it.
+  keepable_with: List<BitSet>,  // For each candidate, those that can be kept along with it.
 }
 
 // Returns positions in the plan, in order. Between two choices of as few bags, it keeps the oldest
 // on which they differ.
 pub fn bags_to_scrap(chart: Chart, plan: [Bag]) -> List<Size> {
   candidates = candidates_in(chart, plan)
-  search = Search { candidates, companions: companions_among(chart, candidates) }
+  search = Search { candidates, keepable_with: keepable_pairs(chart, candidates) }
   waiting = BitSet().complement(below: candidates.size)
   var branch = Branch { open: chart.all_open(), waiting }
   var most = 0
@@ -51,25 +51,25 @@ fn candidates_in(chart: Chart, plan: [Bag]) -> List<Candidate> {
   candidates.sorted_by(each => (each.bag.rides[0].from.station.title, each.bag.rides[0].from.time))
 }
 
-fn companions_among(chart: Chart, candidates: [Candidate]) -> List<BitSet> {
-  var companions = List.filled(candidates.size, BitSet())
+fn keepable_pairs(chart: Chart, candidates: [Candidate]) -> List<BitSet> {
+  var keepable_with = List.filled(candidates.size, BitSet())
   for number, one in candidates {
     for earlier, other in candidates[..number] {
       if one.bag.rides != other.bag.rides
           and chart.has_win(common(one.allowed, other.allowed), chart.spans) {
-        companions[earlier].add(number)
-        companions[number].add(earlier)
+        keepable_with[earlier].add(number)
+        keepable_with[number].add(earlier)
       }
     }
   }
 
-  companions
+  keepable_with
 }
 
 // Returns what's left if this candidate is kept too.
 fn Search.keeping(self, chart: Chart, branch: Branch, number: Size) -> Branch {
   open = common(branch.open, @candidates[number].allowed)
-  waiting = common(branch.waiting, @companions[number]).list().filter(other => {
+  waiting = common(branch.waiting, @keepable_with[number]).list().filter(other => {
     has_room(common(open, @candidates[other].allowed), chart.spans)
   })
 
@@ -98,7 +98,7 @@ fn Search.can_keep(self, chart: Chart, branch: Branch, count: Int) -> Bool {
 fn Search.rival_groups(self, waiting: BitSet) -> List<BitSet> {
   var groups = List<BitSet>()
   for number in waiting.iter() {
-    if edit groups.first_where(each => not each.has_any(@companions[number])) is some(group) {
+    if edit groups.first_where(each => not each.has_any(@keepable_with[number])) is some(group) {
       group.add(number)
     } else {
       groups.push(BitSet.of([number]))
