@@ -7,19 +7,34 @@ import ./chart { Chart, RouteId, Span, StageId, common, has_room, tightest_first
 import ./railway { Bag, Letter }
 import ./routes
 
+data Pick { letter: Letter, route: RouteId }
+
 // A route has been picked for some letters, and the others are waiting.
 data Branch {
-  picked: List<(Letter, RouteId)>,
+  picked: List<Pick>,
   stages: BitSet,  // Each stage of the picked routes takes one bag.
   waiting: List<Span>,
   open: BitSet,
 }
 
-type Search { best: (Rank, Branch)? = none }
+// What a branch would become if its next letter took this route.
+data Choice {
+  route: RouteId,
+  stages: BitSet,
+  open: BitSet,
+  shareable: List<StageId>,  // The route's stages that a waiting letter could still join.
+}
 
 // The better win sorts first: it has fewer bags, or else the earlier route in the chart for the
 // first letter on which the two differ.
-type Rank = (Int, List<RouteId>)
+data Rank { bags: Int, routes: List<RouteId> }
+
+Rank is Ordered
+
+data Win { rank: Rank, picked: List<Pick> }
+
+// No win on the branch ranks better than `hope`.
+data Prospect { hope: Rank, branch: Branch }
 
 // Returns the plan's bags in their places, each with all that it has to hold, and then the new
 // bags, which have no labels.
@@ -30,12 +45,12 @@ pub fn best_finish(chart: Chart, plan: [Bag]) -> List<Bag>? {
   var open = chart.all_open()
   for bag in plan { open = common(open, chart.allowed_by(bag)) }
 
-  var search = Search {}
+  var best: Win? = none
   waiting = tightest_first(open, chart.spans)
-  search.explore(chart, Branch { picked: [], stages: BitSet(), waiting, open })
+  explore(chart, Branch { picked: [], stages: BitSet(), waiting, open }, edit best)
 
-  picked = (try search.best).1.picked.sorted_by(((letter, _)) => letter.number)
-  bags = routes.to_plan(picked.map(((letter, route)) => (letter, chart.routes[route])))
+  picked = (try best).picked.sorted_by(pick => pick.letter.number)
+  bags = routes.to_plan(picked.map(pick => (pick.letter, chart.routes[pick.route])))
   filled = plan.map(mine => {
     full = bags.first_where(bag => bag.rides == mine.rides) else panic("a finish keeps each bag")
     Bag { ..mine, letters: full.letters }
@@ -45,13 +60,35 @@ pub fn best_finish(chart: Chart, plan: [Bag]) -> List<Bag>? {
 }
 
 // Tries the next letter's routes, most promising first, while they could still do better.
-fn Search.explore(edit self, chart: Chart, branch: Branch) {
+fn explore(chart: Chart, branch: Branch, edit best: Win?) {
   span = branch.waiting.first() else {
-    @best = (rank_at_best(chart, branch), branch)
+    best = Win { rank: rank_at_best(chart, branch), picked: branch.picked }
     return
   }
 
-  var children = List<Branch>()
+  var prospects = List<Prospect>()
+  for choice in take choices_worth_trying(chart, branch, span) {
+    Choice { route, stages, open, .. } = take choice
+    picked = branch.picked + [Pick { letter: span.letter, route }]
+    child = Branch { picked, stages, waiting: tightest_first(open, branch.waiting[1..]), open }
+    prospects.push(Prospect { hope: rank_at_best(chart, child), branch: child })
+  }
+
+  prospects.sort_with((one, other) => one.hope < other.hope)
+  for prospect in prospects {
+    if best is some(win) and win.rank <= prospect.hope { return }
+    explore(chart, prospect.branch, edit best)
+  }
+}
+
+// Returns the next letter's open routes in the chart's order, without those that would leave
+// another letter no route, or that an earlier one does as well as.
+//
+// Passing over such a route can't change which tied finish is chosen. Take any win that uses it,
+// and give the letter the earlier route instead. That's still a finish, with no more bags, and it
+// differs only by a route that comes first in the chart. So it ranks better.
+fn choices_worth_trying(chart: Chart, branch: Branch, span: Span) -> List<Choice> {
+  var choices = List<Choice>()
   for route in span.routes_in(branch.open) {
     open = chart.after(branch.open, route)
     if not has_room(open, branch.waiting[1..]) { continue }
@@ -59,24 +96,19 @@ fn Search.explore(edit self, chart: Chart, branch: Branch) {
     var stages = copy branch.stages
     for stage in chart.stages_of[route] { stages.add(stage) }
     shareable = chart.stages_of[route].filter(stage => chart.takers[stage].has_any(open))
-    if children.any(earlier => earlier.does_as_well(open, stages.count(), shareable)) { continue }
-
-    waiting = tightest_first(open, branch.waiting[1..])
-    children.push(Branch { picked: branch.picked + [(span.letter, route)], stages, waiting, open })
+    choice = Choice { route, stages, open, shareable }
+    if not choices.any(earlier => earlier.does_as_well_as(choice)) { choices.push(choice) }
   }
 
-  ranked = children.map(child => (rank_at_best(chart, child), child))
-  for (hope, child) in ranked.sorted_by(each => each.0) {
-    if @best is some((rank, _)) and rank <= hope { return }
-    @explore(chart, child)
-  }
+  choices
 }
 
-// Says whether the waiting letters could do here whatever they could on another branch, with no
-// more bags in all. That one has these routes open, this many bags, and these that they might
-// share.
-fn Branch.does_as_well(self, open: BitSet, bags: Size, shareable: [StageId]) -> Bool {
-  @open.has_all(open) and @stages.count() + shareable.count(stage => not @stages.has(stage)) <= bags
+// Says whether the waiting letters could do here whatever they could after the other choice, with
+// no more bags in all. At worst, they need a new bag for each stage that they'd have shared there.
+fn Choice.does_as_well_as(self, other: Choice) -> Bool {
+  @open.has_all(other.open)
+    and @stages.count() + other.shareable.count(stage => not @stages.has(stage))
+      <= other.stages.count()
 }
 
 // No win on this branch ranks better. Once every letter has its route, this is the win's own rank.
@@ -85,7 +117,9 @@ fn rank_at_best(chart: Chart, branch: Branch) -> Rank {
     branch.open.first_from(span.start) else panic("a waiting letter has a route")
   })
 
-  (bags_at_least(chart, branch), (branch.picked.map(((_, route)) => route) + hoped_for).sorted())
+  // The chart has one letter's routes after another's, so sorting puts these in the letters' order.
+  by_letter = (branch.picked.map(pick => pick.route) + hoped_for).sorted()
+  Rank { bags: bags_at_least(chart, branch), routes: by_letter }
 }
 
 // A waiting letter needs a bag for one stage of any set that has a stage of each of its routes. No
