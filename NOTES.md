@@ -19,7 +19,6 @@
 ## Other rules
 
 ### Nights
-- The same number always gives the same night.
 - Among routes of up to three rides, even those that double back, an invented night whose trains are on time can't be won without a shared bag, or without a letter setting off the wrong way. That means that its first ride leaves it more steps from its address, along the map's rows and columns. Longer routes may avoid the wrong way, as on night 1016.
 - Nothing is saved, and going to a night, even the same one, empties the plan and puts every train back on time.
 - Times run from noon to noon, so `at 09:00` is the morning after.
@@ -36,7 +35,6 @@
 - A night is won if every letter is on time, even if some spare bag missed its train. The count of bags is just for pride.
 
 ### Changing a plan
-- A refused line changes nothing, whatever its command.
 - A plan may have clashes and missed connections, which only show when it's run. An order is refused only if it can't be read, or names a letter or a ride that tonight doesn't have.
 - An order gives its letters one by one, and then its stations in the order of travel. So `1 to 3` can't be read, and nor can `to Crewe by Lark from Ashby`.
 - `put` and `take` leave a bag its label and its rides. Putting in a letter that's there already changes nothing, and taking out the last one scraps the bag.

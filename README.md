@@ -1,22 +1,28 @@
 # The Train Doesn't Stop
 
-A timetable puzzle for the terminal. Night trains snatch mailbags from trackside hooks and drop them in nets, without slowing. You get a map, a timetable and some letters with deadlines, and you decide what goes in each bag, which trains take it and where it drops.
-
-    stet build
-    tmp/main       # start with the first lesson
-    tmp/main 12    # or on any night
-
-Nights 1 to 5 are lessons. After those, each night is invented from its number, and they grow at nights 11 and 21.
+This is a timetable puzzle for the terminal. Night trains snatch mailbags from trackside hooks and drop them in nets, without slowing. You get a map, a timetable and some letters, and you decide what goes in each bag, which trains take it and where it drops. You win the night if every letter reaches its address by its deadline.
 
 ## The rules
-- A bag is filled where its letters were posted, or at a sorting office (`*`).
-- It goes on the station's one hook 10 minutes before its train passes.
+- A bag is filled where its letters were posted, or at a sorting office, which the map marks with `*`.
+- Each station has one hook, and a bag goes on it 10 minutes before its train passes.
 - A train carries any number of bags, but snatches one and drops one at a time.
 - A sealed bag can change trains anywhere, as in `bag 2 from Ashby by Lark to Brook by Owl to Derby` on night 2.
 - A sorting office opens any bag that ends there. Other stations accept a bag only if all of its letters are for them.
 
-## Playing
-This is night 4:
+## Playing a night
+Build the game, and give it a night's number. With no number it starts at night 1. Nights 1 to 5 are lessons. The later ones are invented from their numbers, and they grow at nights 11 and 21.
+
+    stet build
+    tmp/main 4
+
+Here is the whole of night 4. Type what follows each `>`, which the game itself doesn't print. You can cut names to their initials, and leave out the small words. The first plan fails, because two bags want the hook at Brook. So the second sends letter 3 the wrong way, to be sorted at Ashby and catch the Meteor there.
+
+    THE TRAIN DOESN'T STOP
+    Type "help" for the rules and the commands.
+
+    NIGHT 4: The wrong way
+    Two letters need the Meteor, and Brook has one hook. But a train can carry any
+    number of bags, if it snatches them at different stations.
 
       Ashby* ----- Brook ------ Crewe ------ Derby
 
@@ -29,15 +35,19 @@ This is night 4:
       2  Brook to Crewe by 23:30
       3  Brook to Derby by 23:45
 
-Type these lines. Names can be cut to their initials, and the small words left out.
+    > bag 1 from Brook by Lark to Ashby
+    Bag A: 1 from Brook by Lark to Ashby
 
-    bag 1 from Brook by Lark to Ashby
-    bag 2 b m c
-    bag 3 b m d
-    run
+    > bag 2 b m c
+    Bag B: 2 from Brook by Meteor to Crewe
 
-The report has each letter's journey, and shows why this plan isn't the answer:
+    > bag 3 b m d
+    Bag C: 3 from Brook by Meteor to Derby
 
+    > run
+    Letter 1, Brook to Ashby by 22:30: on time
+      22:00 Brook, in bag A on the Lark
+      22:20 Ashby, delivered
     Letter 2, Brook to Crewe by 23:30: on time
       23:00 Brook, in bag B on the Meteor
       23:20 Crewe, delivered
@@ -45,81 +55,60 @@ The report has each letter's journey, and shows why this plan isn't the answer:
       23:00 MISSED the Meteor at Brook (bag C):
             bag B was on the hook at 22:50
 
-Then `scrap B C` takes bags out of the plan, and `put 3 in A` and `take 3 from A` change a bag's letters. `at 22:55` shows where each letter would be, and `board Brook` lists a station's trains. `help` has all the commands.
+    On time: 2 of 3. Change the plan, and run it again.
 
-## Asking the postmaster
-He works from your plan. A *finish* of it only adds bags, or letters to your bags, and wins with no missed connection. `check` says how few bags a finish needs, or else how few you'd have to scrap. `hint` gives the next step: first a clue, and then the line to type. Bags that have to go are named at once. To go on with the plan above:
-
-    > check
-    Your plan has gone wrong. The postmaster would scrap 1 bag.
-    > hint
-    The postmaster would say: scrap C
     > scrap C
     Scrapped bag C.
-    > hint
-    Bag A should hold more.
-    Ask again for its letters.
-    > hint
-    The postmaster would say: put 3 in A
 
-While you only follow his hints, he keeps to one finish, so a bag that he has given or filled never needs more. After a win, his count is the fewest bags that can win the night.
+    > put 3 in A
+    Bag A: 1 3 from Brook by Lark to Ashby
+
+    > bag 3 from Ashby by Meteor to Derby
+    Bag D: 3 from Ashby by Meteor to Derby
+
+    > run
+    Letter 1, Brook to Ashby by 22:30: on time
+      22:00 Brook, in bag A on the Lark
+      22:20 Ashby, delivered
+    Letter 2, Brook to Crewe by 23:30: on time
+      23:00 Brook, in bag B on the Meteor
+      23:20 Crewe, delivered
+    Letter 3, Brook to Derby by 23:45: on time
+      22:00 Brook, in bag A on the Lark
+      22:20 Ashby, sorted
+      22:40 Ashby, in bag D on the Meteor
+      23:40 Derby, delivered
+
+    Every letter is on time! You used 3 bags, and the postmaster used 3.
+    Type "next" for another night.
+
+You can run a plan as often as you like. `take 3 from A` takes a letter out of a bag, `at 22:55` shows where each letter would be by then, and `board Brook` lists a station's trains. `help` lists all the commands, and `quit` leaves.
+
+## Asking the postmaster
+If you're stuck, the postmaster works from the plan that you have. He looks for a *finish*, which only adds bags, or letters to your bags, and wins with no missed connection. `check` tells you how few bags a finish needs, or if there's none, how few you'd have to scrap. `hint` gives a clue to the next step, and if you ask again, the line to type. After a win, his count is the fewest bags that can win the night.
 
 ## Making a train late
-`delay Owl 15` makes the Owl pass each of its stations 15 minutes late, and every command then goes by the new times. Your plan is kept, so a bag may miss a connection, or make one that it used to miss. This is night 2:
+`delay Nomad 5` makes the Nomad pass each of its stations 5 minutes late. Your plan is kept, so a bag may miss a connection, or make one that it used to miss. `show` prints the night again, with the new times and the trains that are late.
 
-    > bag 2 a l b n d
-    Bag A: 2 from Ashby by Lark to Brook by Nomad to Derby
-    > check
-    Your plan has gone wrong. The postmaster would scrap 1 bag.
-    > delay Nomad 5
-    The Nomad is running 5 minutes late.
-    > check
-    Your plan can still win, with 2 bags in all.
-    > delay Meteor 60
-    No plan could win the night with the Meteor running 60 minutes late.
-
-A delay is from 0 to 60 minutes, and replaces that train's last one. It's refused if no plan at all could win, so there's always a way to put things right. `delay Nomad 0` puts one train back on time, though that's refused too if another late train needs it to wait. `delay none` puts them all back, keeps your plan, and is never refused.
-
-While any train is late, `show` lists it under the timetable:
-
-    Running late
-      Nomad   5 minutes
+A delay is from 0 to 60 minutes, and replaces that train's last one. It's refused if no plan at all could then win. `delay none` puts every train back on time.
 
 ## How sure it is
-**Proved,** for any plan (src/night.stet):
+**These things are proved,** for any plan:
 - A hook holds one bag at a time, and a train drops at most one bag at a station.
-- No bag leaves a station before it has arrived there, and it leaves with just the letters that it brought.
-- In every minute, a letter is in exactly one place. It sets off from where it was posted, and each later ride starts where the last one ended.
-- A letter changes bags only at a sorting office, at the end of its bag's last ride. Any other station accepts a bag exactly if all of its letters are for that station. A delivered letter never travels again.
-- No bag takes a ride, or holds a letter, that the plan didn't give it.
-- A letter either makes each ride that the plan has for it, or misses it, and never both. It misses one only if it wasn't there to be hung, or another bag had the hook. A bag is carried past its drop only if another was dropped there.
-- A letter's list of missed trains has every one that it was due on and didn't make, and no others.
+- No bag leaves a station before it has arrived there.
+- Every letter is always in exactly one place, and changes bags only at a sorting office.
+- `run` offers you the next night exactly if every letter reached its address by its deadline.
+- Your bags hold only tonight's letters, and ride only tonight's trains, at the times that they now run.
+- A delay moves just its own train, by the minutes given, and keeps your plan. `delay none` always brings back the night's own timetable.
+- A command that's refused changes nothing.
 
-**Proved,** of the game (src/game.stet, src/advice.stet, src/railway.stet and src/report.stet):
-- Whatever you type, your plan has only tonight's letters, and rides from tonight's timetable as it now runs.
-- A delay that's accepted puts its train that many minutes behind the night's own timetable, and no bag rides that train at any other times. The other trains, their order, the letters and their deadlines stay as they were. Reading the train's name and the minutes is only tested.
-- Whatever is late, `delay none` isn't refused, and brings back the night's own timetable. Reading the line's words is only tested.
-- After a delay, or `delay none`, each bag has the same label, letters, trains, stations and place in the plan. Hints begin afresh exactly if some train's times have changed.
-- Given a timetable whose trains are each up to 60 minutes behind the night's own, the list of late trains has just those that are late, each with its true delay. That `show` prints this list for tonight, in the timetable's order, is only tested.
-- Only `delay`, `next` and `night` change the trains' times. That going to a night puts them all back on time is only tested.
-- A letter's verdict reads "on time" exactly if it was delivered by its deadline. Otherwise it says how late the letter was, or where it ended up.
-- `run` ends by offering the next night exactly if every letter was on time.
-- A `bag`, `put`, `take`, `scrap` or `delay` that's refused changes nothing, and nor does `check`.
-- The postmaster finds that a plan needs no help exactly if it gets every letter there on time. That `check` and `hint` then say so is only tested.
+**These things are checked as you play.** Before the game shows a night or accepts a delay, it has run a plan that wins on that timetable. Before `check` says that your plan can still win, it has run the finish. It's proved that neither check can be skipped.
 
-The proofs don't rule out a crash. They cover how a letter's place, missed trains and verdict are worked out, but it's only tested that `at` and `run` print those for your plan, with no letter left out. The rest of the text is only tested too, including the wording of a place or a time, and the count of letters on time.
+**The rest is only tested,** by examples and against slow models that are written separately:
+- The game reads your lines as you meant them, and prints the right journeys, missed connections, places and timetables.
+- The postmaster's counts are the fewest possible, and his hints keep to one finish and lead to a win.
+- A delay is refused as impossible only if no plan could win.
+- A number always gives the same night, and an invented night has no easy win.
+- The game doesn't crash, and replies in under a second with up to 100 bags. Its searches have no time limit, so a slower case may exist.
 
-**Checked on every call:**
-- Before a night is shown, or a delay changes its times, the postmaster's own plan is run on that timetable, and has to win. `delay none` goes back to the timetable that passed when the night was shown. It's proved that no night or delay can skip that check, and that a plan which passes it delivers every letter on time, by that night's trains.
-- Before an invented night is shown, a search has to find that it can't be won without a shared bag, or without a letter setting off away from its address. That covers routes of up to three rides, and on about one night in 450, longer ones avoid the wrong way. The search isn't run again after a delay, and it isn't proved. It's tested against a separate player who tries every way, on nights 6 to 500 and on random ones.
-- Before `check` counts the bags that your plan can still win with, the finish is run through the night. It's proved that this can't be skipped, and that a finish which passes keeps your bags' rides and letters, uses only tonight's trains, and delivers every letter on time with no missed train.
-
-**Only tested:**
-- That a finish has the fewest bags, that you're told to scrap only if there's none, which bags those are, and that following the hints wins. The searches (src/finish.stet and src/salvage.stet) are compared with a model that lists every win, on 90 nights with plans of up to 100 bags. So is each step of following the hints, on 40 nights.
-- That the postmaster keeps to one finish while you follow his hints. That's tried on 300 nights, from no plan and from random bags and delays.
-- That a delay is refused as impossible only if no plan could win. That's compared with the same model for every single delay in the lessons, and for 12 random delays in a row on each of 40 nights. After each of those that's accepted, `run`, `at`, `check`, `hint`, `delay none` and the late trains in `show` are compared with the models too. That `show` and `board` give the new times is tested by examples.
-- That a reply takes under a second with up to 100 bags, on seven of the hardest nights among the first 1,500,000. Three of them are tried with several trains late, and on two the test seeks out slow plans and delays. The searches are exact and have no time limit, so a slower case may exist. The slowest that a much longer hunt found took 0.2 seconds.
-- What `run` and `at` print, which of two bags gets a hook in a tie, and which gets a net. Those are compared with a separate minute-by-minute model, on 2,000 random plans and on 300 that are typed into the game.
-- That the search for a new night ends, and that a number keeps its night, on the first 2,000 nights.
-- That an order is refused if its "to" or "from" goes against how it would be read, with any two small words put anywhere in two orders.
-- That an order is otherwise read as it was meant, the other commands, the map and the timetable, by examples.
+To run the proofs and the tests, use `stet prove --thorough` and `stet test --thorough --scripts`. AGENTS.md is a guide to the code, and NOTES.md has the finer rules.

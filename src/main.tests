@@ -33,6 +33,24 @@ test "a new player gets the first night and the help page, and quits" with scena
   })
 }
 
+test "the night in README.md is played as it's shown there" with scenarios {
+  first = "    THE TRAIN DOESN'T STOP"
+  (_, some(rest)) = readme.utf8_lossy().cut_text(first) else panic("README.md shows a night")
+  var typed = "", printed = ""
+  for line in (first + rest).lines() {
+    if line.size > 0 and not line.starts_with("    ") { break }
+    match line.strip_prefix("    > ") {
+      some(order) => typed.add("{order}\n")
+      none => printed.add("{line.trim_prefix("    ")}\n")
+    }
+  }
+
+  expect printed.contains("Every letter is on time!")
+  with_game(() => { expect run_command("4", input: typed).stdout == printed })
+}
+
+const readme: [u8] = embed "../README.md"
+
 const first_sitting = """
   THE TRAIN DOESN'T STOP
   Type "help" for the rules and the commands.
